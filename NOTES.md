@@ -1,0 +1,20 @@
+# Notes
+
+## Open questions about the spec
+- **Does "every listed word that its letters spell" include shorter words?** We take it to mean the
+  words that use all of the question's letters, as in an anagram quiz.
+- **What does a blank do in a draw count?** It stands for any letter. A handful has as many tiles as
+  the group has letters, and counts once if it can spell the group, however many ways it can.
+- **Which stem comes first, when one has more new words and another has likelier ones?** We add up
+  the draw counts of each stem's new words, and take the largest total.
+- **Is a tile ever more than one character, like Yoruba's GB?** We say no. Letters such as Ẹ, Ọ and
+  Ṣ work.
+
+## Rules that must always hold
+1. A draw count is an exact whole number, and no handful of tiles is counted twice or left out.
+2. A quiz answer has every listed word that its letters spell, and no other word.
+3. Each stem teaches me at least one word that I don't know, and that no earlier stem has taught me.
+4. The most useful words come first: a likelier group ranks higher, and the next stem is the best
+   one that's left.
+5. My answer sheet matches my quiz, and the quiz asks for every new word in that week's booklet.
+6. The coach's files are never overwritten, and he gets all of the books or none.
