@@ -1,0 +1,31 @@
+// What the coach's files have in common: an entry on each line, in either case, and # for comments.
+import unicode
+
+// A line that can't be used. The message says why, in the coach's words.
+pub data BadLine { number: Int, message: Text }
+
+pub data Entry { line_number: Int, text: Text }
+
+// Returns the lines that say something, in capitals. A letter such as Ẹ comes out as one character,
+// even if it was typed as a letter and a dot.
+pub fn read(file: Str) -> List<Entry> {
+  var entries = List<Entry>()
+  for index, line in file.trim_prefix("\u{feff}").lines() {
+    text = unicode.trim(line.cut('#').0)
+    if text.is_empty() { continue }
+    entries.push(Entry { line_number: index + 1, text: unicode.nfc(unicode.upper(text)) })
+  }
+
+  entries
+}
+
+pub fn Entry.problem(self, message: Str) -> BadLine { BadLine { number: @line_number, message } }
+
+test "comments, empty lines, case and a byte-order mark make no difference" {
+  expect read("\u{feff}tea\r\n\n# a comment\n  Eat # another\n")
+    == [Entry { line_number: 1, text: "TEA" }, Entry { line_number: 4, text: "EAT" }]
+}
+
+test "a dotted letter is the same however it was typed" {
+  expect read("e\u{323}ja") == [Entry { line_number: 1, text: "\u{1eb8}JA" }]
+}
