@@ -1,0 +1,38 @@
+import ./entries { BadLine }
+import ./samples { Letter, english_tiles, spell }
+
+fn list_of(file: Str) -> WordList { WordList.parse(file, TileSet.parse(english_tiles)) }
+
+test "anagrams are grouped, whatever their case, order or repeats" {
+  list = list_of("tea\nEAT\nteat\nate\nTea\nat\n")
+  expect list.anagrams("TAE".char_list()) == ["ATE", "EAT", "TEA"]
+  expect list.anagrams("TEE".char_list()).is_empty()
+  expect list.alphagrams(3).map(letters => Text.from_chars(letters)) == ["AET"]
+}
+
+test "a word that the tiles have no letter for is refused" {
+  expect list_of("AT\nCAFÉ") fails BadLine {
+    number: 2,
+    message: "CAFÉ has É, which isn't a letter in the tile set",
+  }
+
+  expect list_of("AT EAT") fails BadLine { number: 1, message: "expected one word on the line" }
+  expect list_of(each("A?", "DON'T", "R2")) fails BadLine { number: 1, .. }
+}
+
+test "a dotted letter is one tile" {
+  list = WordList.parse("ẹja\naje\najẹ", TileSet.parse("A 9\nE 5\nẸ 4\nJ 2"))
+  expect list.alphagrams(3).size == 2
+  expect list.anagrams("JẸA".char_list()) == ["AJẸ", "ẸJA"]
+}
+
+test "agrees with counting each word's letters" (listed: List<[Letter; 3]>, rack: [Letter; 3]) {
+  words = listed.map(letters => spell(letters))
+  var expected = words.filter(word => {
+    ["A", "B", "C"].all(letter => word.count(letter) == spell(rack).count(letter))
+  })
+
+  expected.sort()
+  expected.dedup()
+  expect list_of(words.join("\n")).anagrams(spell(rack).char_list()) == expected
+}
