@@ -1,0 +1,77 @@
+import ./draws
+import ./samples { Letter, english_tiles, spell }
+import ./stems as stem_finder
+import ./tiles { TileSet }
+import ./words { WordList }
+
+// Returns a line such as "AEINST: NASTIER RETAINS" for each lesson.
+fn outline(tile_file: Str, listed: [Text], known: [Text], limit: Size) -> List<Text> {
+  bag = TileSet.parse(tile_file)
+  found = stem_finder.find(WordList.parse(listed.join("\n"), bag), bag)
+  plan(found, Set.of(known), limit).map(lesson => {
+    "{Text.from_chars(lesson.stem.letters)}: {lesson.new_words.sorted().join(" ")}"
+  })
+}
+
+const sevens: List<Text> = ["RETAINS", "NASTIER", "SATINET", "ZANIEST", "QUICKLY", "PIZZAZZ"]
+
+test "the best stem is first, and a stem with nothing left to teach is passed over" {
+  expect outline(english_tiles, sevens, [], 9)
+    == ["AEINST: NASTIER RETAINS SATINET ZANIEST", "CIKLQU: QUICKLY"]
+  expect outline(english_tiles, sevens, [], 1).size == 1
+}
+
+test "a known word isn't new, though its anagram may be" {
+  expect outline(english_tiles, sevens, ["RETAINS", "SATINET", "ZANIEST", "QUICKLY"], 9)
+    == ["AEINRS: NASTIER"]
+  expect outline(english_tiles, sevens, sevens, 9).is_empty()
+}
+
+test "of two stems that are worth the same, the one with more new words is first" {
+  expect outline("A 6\nB 2\nC 6\nD 1", ["AAAAAAB", "CCCCCCD", "DCCCCCC"], [], 9)
+    == ["CCCCCC: CCCCCCD DCCCCCC", "AAAAAA: AAAAAAB"]
+}
+
+// Tries every stem of A, B and C afresh for each lesson.
+fn slow_outline(tile_file: Str, listed: [Text], known: [Text]) -> List<Text> {
+  bag = TileSet.parse(tile_file)
+  var worth = Map<Text, Int>()
+  for word in listed {
+    count = draws.spelling(bag, word.char_list()).decimal().to_int() else panic("the bag is small")
+    if count > 0 and not known.has(word) { worth[word] = count }
+  }
+
+  var lines = List<Text>()
+  while not worth.is_empty() {
+    var choices = List<(Text, List<Text>)>()
+    for a in 0..=6 {
+      for b in 0..=6 - a {
+        stem = "A".repeat(a) + "B".repeat(b) + "C".repeat(6 - a - b)
+        taught =
+          worth.keys().filter(word => ["A", "B", "C"].all(c => word.count(c) >= stem.count(c)))
+        choices.push((stem, taught.sorted()))
+      }
+    }
+
+    choices.sort_by(((stem, taught)) => (-taught.sum(word => worth[word]), -taught.size, stem[..]))
+    (best, learned) = choices[0]
+    lines.push("{best}: {learned.join(" ")}")
+    worth.retain((word, _) => not learned.has(word))
+  }
+
+  lines
+}
+
+type PileSize = Int where 0 <= it <= 6
+type Blanks = Int where 0 <= it <= 2
+
+test "agrees with trying every stem each time" (
+  counts: [PileSize; 3],
+  blanks: Blanks,
+  entries: List<([Letter; 7], Bool)>,
+) {
+  tile_file = "A {counts[0]}\nB {counts[1]}\nC {counts[2]}\n? {blanks}"
+  listed = entries.map(entry => spell(entry.0))
+  known = entries.filter(entry => entry.1).map(entry => spell(entry.0))
+  expect outline(tile_file, listed, known, 99) == slow_outline(tile_file, listed, known)
+}
