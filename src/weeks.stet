@@ -1,0 +1,34 @@
+// Divides a player's lessons into weeks, each with its quiz.
+import ./lessons { Lesson }
+import ./quiz { Question }
+import ./stems { Stem }
+import ./words { WordList }
+
+pub type Positive = Int where it >= 1
+
+pub data Schedule { first_week: Positive, weeks: Positive, stems_per_week: Positive }
+  where weeks - 1 <= Int.max_value() - first_week, "the last week's number is too large"
+
+pub data Week { number: Int, lessons: List<Lesson>, questions: List<Question> }
+
+// Returns the schedule's weeks, or fewer if the player runs out of words to learn.
+pub fn plan(list: WordList, stems: [Stem], known: Set<Text>, schedule: Schedule) -> List<Week> {
+  wanted = i128(schedule.weeks) * schedule.stems_per_week
+  chosen = lessons.plan(stems, known, Size(min(wanted, stems.size)))
+
+  var weeks = List<Week>()
+  for batch in chosen.chunks(schedule.stems_per_week) {
+    number = schedule.first_week + weeks.size
+    weeks.push(Week {
+      number,
+      lessons: batch,
+      questions: quiz.set(list, new_words_in(batch), number),
+    })
+  }
+
+  weeks
+}
+
+fn new_words_in(batch: [Lesson]) -> List<Text> { batch.flat_map(lesson => lesson.new_words) }
+
+pub fn Week.new_words(self) -> List<Text> { new_words_in(@lessons) }

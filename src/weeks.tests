@@ -1,0 +1,29 @@
+import ./samples { english_tiles }
+import ./stems as stem_finder
+import ./tiles { TileSet }
+
+// Returns each week's number, its new words and the answers to its quiz.
+fn outline(schedule: Schedule) -> List<Text> {
+  bag = TileSet.parse(english_tiles)
+  list = WordList.parse("RETAINS\nNASTIER\nZANIEST\nQUICKLY\nJOURNAL", bag)
+  plan(list, stem_finder.find(list, bag), Set.of<Text>(["RETAINS"]), schedule).map(week => {
+    answers = week.questions.flat_map(question => question.answers).sorted()
+    "{week.number}: {week.new_words().join(" ")} / {answers.join(" ")}"
+  })
+}
+
+test "the last week has the stems that are left, and no empty week follows it" {
+  expect outline(Schedule { first_week: 5, weeks: 9, stems_per_week: 2 })
+    == ["5: NASTIER ZANIEST JOURNAL / JOURNAL NASTIER RETAINS ZANIEST", "6: QUICKLY / QUICKLY"]
+}
+
+test "asking for more weeks leaves the earlier ones as they were" {
+  short = outline(Schedule { first_week: 1, weeks: 2, stems_per_week: 1 })
+  long = outline(Schedule { first_week: 1, weeks: 3, stems_per_week: 1 })
+  expect long == short + ["3: QUICKLY / QUICKLY"]
+}
+
+test "the largest schedule works" {
+  most = Int.max_value()
+  expect outline(Schedule { first_week: 1, weeks: most, stems_per_week: most }).size == 1
+}
