@@ -1,9 +1,15 @@
 // The text that people read.
+import big { Nat }
 import unicode
 import ./draws
+import ./lessons { Lesson }
 import ./ranking { describe_chance }
 import ./tiles { TileSet }
+import ./weeks { Week }
 import ./words { WordList }
+
+// This many seven-letter words fit beside a booklet's other columns on an 80-column page.
+const words_per_line = 4
 
 // Lists the `top` likeliest groups of one length, or all of them.
 pub fn ranking_table(list: WordList, bag: TileSet, length: Int, top: Int?) -> Text {
@@ -25,4 +31,89 @@ pub fn ranking_table(list: WordList, bag: TileSet, length: Int, top: Int?) -> Te
   }
 
   unicode.format_table(rows, [:right, :left, :right])
+}
+
+// `all_handfuls` is the number of seven-tile handfuls.
+pub fn booklet(player: Str, week: Week, list: WordList, all_handfuls: Nat) -> Text {
+  stem_count = week.lessons.size.with_noun("stem", "stems")
+  var text = heading(player, week, "booklet")
+  text.add("This week has {stem_count} and {count_new(week.new_words())}.\n")
+  text.add("Add one tile to a stem, and rearrange. A star marks a word that's new to you.\n")
+  text.add("Rank 1 is the likeliest group of seven letters to be drawn.\n")
+  for lesson in week.lessons { text.add("\n{lesson_text(lesson, list, all_handfuls)}") }
+  text
+}
+
+fn lesson_text(lesson: Lesson, list: WordList, all_handfuls: Nat) -> Text {
+  spelled = list.anagrams(lesson.stem.letters)
+  reminder = if spelled.is_empty() { "" } else { " ({spelled.join(", ")})" }
+  title = "Stem {Text.from_chars(lesson.stem.letters)}{reminder}: {count_new(lesson.new_words)}"
+
+  new_words = Set.of(lesson.new_words)
+  var rows: List<List<Text>> = [["Add", "Letters", "Rank", "Chance", "Words"]]
+  for extension in lesson.stem.extensions {
+    group = extension.group
+    labels: List<Text> = [
+      "+{extension.tile}",
+      Text.from_chars(group.letters),
+      "{extension.rank}",
+      describe_chance(group.draws, all_handfuls),
+    ]
+    rows.append(wrapped_rows(labels, starred(group.words, new_words)))
+  }
+
+  "{title}\n\n{unicode.format_table(rows, [:left, :left, :right])}"
+}
+
+pub fn quiz(player: Str, week: Week) -> Text {
+  var text = heading(player, week, "quiz")
+  text.add("Write every word that uses all seven letters. There's a space for each.\n\n")
+  text + question_table(week, answers => answers.map(_ => "_".repeat(12)))
+}
+
+pub fn answers(player: Str, week: Week) -> Text {
+  new_words = Set.of(week.new_words())
+  total = week.questions.sum(question => question.answers.size)
+  var text = heading(player, week, "answers")
+  text.add("Score a point for each word, out of {total}. A star marks this week's new words.\n\n")
+  text + question_table(week, words => starred(words, new_words))
+}
+
+// The quiz and its answer sheet are both laid out here, so that their numbers agree.
+fn question_table(week: Week, show_answers: fn([Text]) -> List<Text>) -> Text {
+  var rows = List<List<Text>>()
+  for at, question in week.questions {
+    labels: List<Text> = ["{at + 1}.", Text.from_chars(question.letters)]
+    rows.append(wrapped_rows(labels, show_answers(question.answers)))
+  }
+
+  unicode.format_table(rows, [:right])
+}
+
+// The coach can add this to the player's file of known words as it is.
+pub fn new_word_list(week: Week) -> Text {
+  "# Week {week.number}\n{week.new_words().sorted().join("\n")}\n"
+}
+
+fn heading(player: Str, week: Week, kind: Str) -> Text {
+  title = "Week {week.number} {kind} for {player}"
+  "{title}\n{"=".repeat(unicode.grapheme_count(title))}\n"
+}
+
+fn count_new(words: [Text]) -> Text { words.size.with_noun("new word", "new words") }
+
+fn starred(words: [Text], new_words: Set<Text>) -> List<Text> {
+  words.map(word => if new_words.has(word) { "{word}*" } else { "{word}" })
+}
+
+// Returns table rows that hold all the words. Only the first has the labels.
+fn wrapped_rows(labels: [Text], words: [Text]) -> List<List<Text>> {
+  var rows = List<List<Text>>()
+  for line in words.chunks(words_per_line) {
+    var row = if rows.is_empty() { copy labels } else { List<Text>.filled(labels.size, "") }
+    row.extend(line)
+    rows.push(row)
+  }
+
+  rows
 }

@@ -1,0 +1,70 @@
+import ./samples { english_tiles }
+import ./stems
+import ./weeks { Schedule }
+
+const bag = TileSet.parse(english_tiles)
+
+fn word_list() -> WordList {
+  listed = "ANESTRI NASTIER RATINES RETAINS RETINAS SATINET ZANIEST TISANE TENIAS QUICKLY"
+  WordList.parse(listed.replace(" ", "\n"), bag)
+}
+
+fn sample_week() -> Week {
+  list = word_list()
+  schedule = Schedule { first_week: 3, weeks: 1, stems_per_week: 2 }
+  weeks.plan(list, stems.find(list, bag), Set.of<Text>(["RETAINS", "SATINET"]), schedule)[0]
+}
+
+test "a booklet shows all of a stem's words, and stars the new ones" {
+  expect booklet("Ada", sample_week(), word_list(), draws.of_size(bag, 7)) == """
+    Week 3 booklet for Ada
+    ======================
+    This week has 2 stems and 6 new words.
+    Add one tile to a stem, and rearrange. A star marks a word that's new to you.
+    Rank 1 is the likeliest group of seven letters to be drawn.
+
+    Stem AEINST (TENIAS, TISANE): 5 new words
+
+    Add  Letters  Rank  Chance       Words
+    +R   AEINRST     1  1 in 5,325   ANESTRI*  NASTIER*  RATINES*  RETAINS
+                                     RETINAS*
+    +T   AEINSTT     2  1 in 12,039  SATINET
+    +Z   AEINSTZ     3  1 in 19,103  ZANIEST*
+
+    Stem CIKLQU: 1 new word
+
+    Add  Letters  Rank  Chance          Words
+    +Y   CIKLQUY     4  1 in 2,070,300  QUICKLY*
+
+    """
+}
+
+test "a quiz has a space for each word on its answer sheet" {
+  expect quiz("Ada", sample_week()) == """
+    Week 3 quiz for Ada
+    ===================
+    Write every word that uses all seven letters. There's a space for each.
+
+    1.  AEINRST  ____________  ____________  ____________  ____________
+                 ____________
+    2.  AEINSTZ  ____________
+    3.  CIKLQUY  ____________
+
+    """
+  expect answers("Ada", sample_week()) == """
+    Week 3 answers for Ada
+    ======================
+    Score a point for each word, out of 7. A star marks this week's new words.
+
+    1.  AEINRST  ANESTRI*  NASTIER*  RATINES*  RETAINS
+                 RETINAS*
+    2.  AEINSTZ  ZANIEST*
+    3.  CIKLQUY  QUICKLY*
+
+    """
+}
+
+test "the list of new words has one on each line" {
+  expect new_word_list(sample_week())
+    == "# Week 3\nANESTRI\nNASTIER\nQUICKLY\nRATINES\nRETINAS\nZANIEST\n"
+}
