@@ -21,6 +21,11 @@ pub fn read(file: Str) -> List<Entry> {
 
 pub fn Entry.problem(self, message: Str) -> BadLine { BadLine { number: @line_number, message } }
 
+pub fn Entry.word(self) -> Str {
+  if @text.chars.any(c => c.is_space()) { fail @problem("expected one word on the line") }
+  @text
+}
+
 test "comments, empty lines, case and a byte-order mark make no difference" {
   expect read("\u{feff}tea\r\n\n# a comment\n  Eat # another\n")
     == [Entry { line_number: 1, text: "TEA" }, Entry { line_number: 4, text: "EAT" }]

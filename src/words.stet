@@ -19,8 +19,7 @@ pub fn WordList.parse(file: Str, bag: TileSet) -> WordList {
 }
 
 fn check_word(entry: Entry, bag: TileSet) {
-  if entry.text.chars.any(c => c.is_space()) { fail entry.problem("expected one word on the line") }
-  for letter in entry.text.chars {
+  for letter in entry.word().chars {
     if not bag.has_letter(letter) {
       fail entry.problem("{entry.text} has {letter}, which isn't a letter in the tile set")
     }

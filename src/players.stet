@@ -1,0 +1,22 @@
+// A player's name, and the words that they already know.
+import ./entries { Entry }
+import ./words { WordList }
+
+// `unlisted` has the lines of the player's file whose words aren't in the word list.
+pub data Player { name: Text, known: Set<Text>, unlisted: List<Entry> }
+
+pub fn Player.parse(file_name: Str, file: Str, list: WordList) -> Player {
+  var player = Player { name: name_from(file_name), known: Set(), unlisted: [] }
+  for entry in entries.read(file) {
+    word = entry.word()
+    if list.words.has(word) { player.known.add(word) } else { player.unlisted.push(entry) }
+  }
+
+  player
+}
+
+// Drops the extension, unless that would leave nothing that can name a folder.
+fn name_from(file_name: Str) -> Str {
+  (name, _) = file_name.cut_last('.')
+  if name.trim_chars(".").is_empty() { file_name } else { name }
+}
