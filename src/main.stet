@@ -1,13 +1,18 @@
 // The command line, and all reading and writing of files.
 import cli
+import file_trees
 import io
 import system
+import unicode
+import ./books { Book }
 import ./entries { BadLine }
+import ./players { Player }
 import ./sheets
 import ./tiles { TileSet }
+import ./weeks { Positive, Schedule }
 import ./words { WordList }
 
-// Ranks a word game's letter groups by their chance of being drawn.
+// Ranks a word game's letter groups by their chance of being drawn, and teaches them by stems.
 data Options {
   words: cli.File,  // the accepted words, one on each line
   tiles: cli.File,  // the tile counts, on lines such as "E 12", with "? 2" for the blanks
@@ -16,19 +21,29 @@ data Options {
 
 type Command =
   | rank(Rank)  // print the groups of anagrams, likeliest first
+  // write weekly sheets from each player's file of known words
+  | books(players: PlayerFiles, Books)
 
 data Rank {
   length: Positive = 7,  // rank the groups that have N letters
   top: Positive?,        // print only the first N
 }
 
-type Positive = Int where it >= 1
+data Books {
+  out: cli.File,             // the folder to create
+  weeks: Positive = 4,       // write N weeks
+  stems: Positive = 3,       // teach N stems each week
+  first_week: Positive = 1,  // number the weeks from N
+} where weeks - 1 <= Int.max_value() - first_week, "the last week's number is too large"
+
+type PlayerFiles = List<cli.File> where it.size > 0
 
 Options is cli.Cli {
   words as "--words FILE", tiles as "--tiles FILE", command as "COMMAND"
 }
 
 Rank is cli.Cli
+Books is cli.Cli { out as "--out FOLDER" }
 
 // The ways that a run can fail. Each holds the message for the user.
 type Failure = bad_contents(Text) | read_failed(Text) | write_failed(Text)
@@ -59,6 +74,67 @@ fn read_words(file: cli.File, bag: TileSet) -> WordList {
   list
 }
 
+fn read_team(files: [cli.File], list: WordList) -> List<Player> {
+  var team = List<Player>(), names = Set<Text>()
+  for file in files {
+    contents = read_text(file)
+    file_name = file.path().name() else panic("a file that could be read has a name")
+    player = Player.parse("{file_name}", contents, list) catch BadLine(line) {
+      fail bad_line(file, line)
+    }
+
+    if player.name.chars.any(c => c.is_unsafe_to_print()) {
+      fail Failure.bad_contents("{file.text()}: a player's name can't have a control character")
+    }
+
+    // Some disks don't tell Ada's folder from ADA's.
+    if not names.add(unicode.name_key(player.name)) {
+      fail Failure.bad_contents("{file.text()}: another player is also called {player.name}")
+    }
+
+    for entry in player.unlisted {
+      warn("{file.text()}:{entry.line_number}: ignoring {entry.text}, which isn't in the word list")
+    }
+
+    team.push(player)
+  }
+
+  team
+}
+
+// The folder appears whole or not at all, so a quiz is never left beside another run's answers.
+fn save_books(out: cli.File, team_books: [Book]) {
+  options = system.TreeOptions {
+    max_total_bytes: Size.largest(),
+    max_entries: Size.largest(),
+    mode: 0o666,
+    allow_empty_target: true,
+  }
+
+  file_trees.save_tree_with(out.path(), options, (edit tree) => {
+    for book in team_books {
+      tree.add_folder(book.player)
+      for sheet in book.sheets {
+        tree.add_file("{book.player}/{sheet.file_name}", fill: add => add(sheet.text))
+      }
+    }
+  }) catch e {
+    fail Failure.write_failed("can't create {out.text()}: {e.text()}")
+  }
+}
+
+fn write_books(player_files: [cli.File], options: Books, list: WordList, bag: TileSet) {
+  schedule = Schedule {
+    first_week: options.first_week,
+    weeks: options.weeks,
+    stems_per_week: options.stems,
+  }
+
+  team_books = books.for_team(read_team(player_files, list), list, bag, schedule)
+  save_books(options.out, team_books)
+  print(team_books.map(book => "{book.summary}\n").join(""))
+}
+
 fn print(text: Str) {
   io.with_stdout(add => add(text)) catch e {
     fail Failure.write_failed("the output is incomplete: {e.text()}")
@@ -70,8 +146,11 @@ fn run(options: Options) {
   list = read_words(options.words, bag)
   match options.command {
     :rank(rank) => print(sheets.ranking_table(list, bag, rank.length, rank.top))
+    :books(player_files, wanted) => write_books(player_files, wanted, list, bag)
   }
 }
+
+fn warn(message: Str) { Log.line("tileword: {system.unquoted_line(message)}") }
 
 fn report(exit_code: u8, message: Str) -> u8 {
   io.report(exit_code, "tileword: {system.unquoted_line(message)}")

@@ -1,5 +1,8 @@
 // These tests run the real main on a simulated machine.
-import server/scenarios { CommandResult, run_command, start_command, write_file }
+import server/scenarios {
+  CommandResult, check_all_or_nothing, check_concurrent, read_file, run_command, start_command,
+  write_file,
+}
 import ./samples { english_tiles }
 
 const word_file = "RETAINS\nNASTIER\nSATINET\nTISANE\nZANIEST\nPIZZAZZ\nQUICKLY\nTEA\nEAT\n"
@@ -9,7 +12,12 @@ fn with_tool(scene: fn()) {
   scenarios.run(
     main,
     autostart: false,
-    files: [("words", word_file), ("tiles", english_tiles)],
+    files: [
+      ("words", word_file),
+      ("tiles", english_tiles),
+      ("Ada.txt", "retains\n"),
+      ("Bola.txt", ""),
+    ],
     scene,
   )
 }
@@ -57,6 +65,87 @@ test "a mistake in a file is reported with its place" with scenarios {
     expect run_command("rank --words gone --tiles tiles")
       == refusal(2, "gone: no such file or folder")
   })
+}
+
+fn contents(path: Str) -> Text { read_file(path) else panic("the file was written") }
+
+test "each player gets their own weekly sheets" with scenarios {
+  with_tool(() => {
+    expect run_command("books {inputs} --out out --weeks 2 --stems 1 Ada.txt Bola.txt")
+      == CommandResult {
+        stdout: "Ada: 2 weeks, 2 stems, 4 new words\nBola: 2 weeks, 2 stems, 5 new words\n",
+      }
+
+    expect contents("out/Ada/week-01-booklet.txt").contains("Stem AEINST (TISANE): 3 new words")
+    expect contents("out/Bola/week-01-booklet.txt").contains("Stem AEINST (TISANE): 4 new words")
+    expect contents("out/Ada/week-01-answers.txt").contains("AEINRST  NASTIER*  RETAINS\n")
+    expect contents("out/Ada/week-02-quiz.txt").ends_with("\n1.  CIKLQUY  ____________\n")
+    expect read_file("out/Ada/week-03-booklet.txt") is none
+  })
+}
+
+test "adding a week's new words to a player's file carries on with the next week" with scenarios {
+  with_tool(() => {
+    expect run_command("books {inputs} --out first --stems 1 Ada.txt").stdout
+      == "Ada: 2 weeks, 2 stems, 4 new words (all that are left to learn)\n"
+    write_file("Ada.txt", contents("Ada.txt") + contents("first/Ada/week-01-new-words.txt"))
+    expect run_command("books {inputs} --out next --stems 1 --first-week 2 Ada.txt").exit_code == 0
+    for kind in ["booklet", "quiz", "answers"] {
+      expect contents("next/Ada/week-02-{kind}.txt") == contents("first/Ada/week-02-{kind}.txt")
+    }
+  })
+}
+
+test "the coach hears of an unlisted word, and of a player who knows everything" with scenarios {
+  with_tool(() => {
+    write_file("Ada.txt", "retians\n{word_file}")
+    expect run_command("books {inputs} --out out Ada.txt") == CommandResult {
+      stdout: "Ada: no seven-letter words to learn\n",
+      stderr: "tileword: Ada.txt:1: ignoring RETIANS, which isn't in the word list\n",
+    }
+  })
+}
+
+test "nothing is written if one player can't have a book" with scenarios {
+  with_tool(() => {
+    write_file("ADA.old", "")
+    write_file("A\tB", "")
+    expect run_command("books {inputs} --out out Ada.txt ADA.old")
+      == refusal(1, "ADA.old: another player is also called ADA")
+    expect run_command("books {inputs} --out out Ada.txt 'A\tB'").exit_code == 1
+    expect run_command("books {inputs} --out out Ada.txt gone").exit_code == 2
+    expect run_command(
+      "books {inputs} --out out --first-week 9223372036854775807 Ada.txt"
+    ).exit_code == 2
+    expect read_file("out/Ada/week-01-quiz.txt") is none
+  })
+}
+
+test "neither an input nor an earlier run's books are replaced" with scenarios {
+  with_tool(() => {
+    expect run_command("books {inputs} --out words Ada.txt")
+      == refusal(3, "can't create words: it already exists")
+    expect contents("words") == word_file
+
+    expect run_command("books {inputs} --out out Ada.txt").exit_code == 0
+    before = contents("out/Ada/week-01-quiz.txt")
+    expect run_command("books {inputs} --out out --stems 1 Ada.txt")
+      == refusal(3, "can't create out: it already exists")
+    expect contents("out/Ada/week-01-quiz.txt") == before
+  })
+}
+
+test "whatever fails, there are all of the books or none" with scenarios {
+  with_tool(() => check_all_or_nothing("books {inputs} --out out Ada.txt Bola.txt"))
+}
+
+test "two runs into one folder don't mix their books" with scenarios {
+  with_tool(
+    () => check_concurrent(
+      "books {inputs} --out out Ada.txt",
+      "books {inputs} --out out --stems 1 Ada.txt Bola.txt",
+    )
+  )
 }
 
 test "a reader that goes away ends the tool with 141" with scenarios {
