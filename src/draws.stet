@@ -1,18 +1,53 @@
 // Counts handfuls of tiles. Two tiles with the same face are still two tiles, and the order in
 // which they're drawn doesn't matter.
+part proofs/draws
+
 import big { Nat }
-import ./tiles { Count, TileSet, blank }
+import ./tiles { Count, Pile, TileSet, blank }
+
+// Every tile in the bag, laid out in a row.
+pub spec fn laid_out(piles: [Pile]) -> List<Char> {
+  last = piles.last() else return []
+  laid_out(piles[..piles.size - 1]) + [last.face].repeat(last.count)
+}
+
+// The hand has a tile for each letter. Its blanks stand for the letters that its other tiles don't.
+spec fn spells(hand: [Char], letters: [Char]) -> Bool {
+  hand.size == letters.size and every tile in hand {
+    tile == blank or hand.count_of(tile) <= letters.count_of(tile)
+  }
+}
+
+// Counts the ways to complete a hand so that it spells the letters. Each tile in the row is either
+// left or taken, so every handful is tried exactly once.
+pub spec fn handfuls(row: [Char], hand: [Char], letters: [Char]) -> Int {
+  decreases row.size
+
+  tile = row.last() else return Int(spells(hand, letters))
+  rest = row[..row.size - 1]
+  handfuls(rest, hand, letters) + handfuls(rest, hand + [tile], letters)
+}
 
 // Returns how many handfuls spell these letters, using every tile. A blank stands for any letter.
 pub fn spelling(bag: TileSet, letters: [Char]) -> Nat {
+  claim result.value() == handfuls(laid_out(bag.piles), [], letters)
+
   // A handful is built by deciding how many tiles to take from each pile, and never by deciding
   // what a blank stands for, which could reach one handful in two ways.
   var ways = empty_hand(letters.size)
-  for pile in bag.piles {
+  for at, pile in bag.piles {
+    invariant ways.size == letters.size + 1
+    invariant every size in 0..ways.size {
+      ways[size].value() == by_piles(bag.piles[..at], letters, size)
+    }
+
     usable = if pile.face == blank { letters.size } else { letters.count(c => c == pile.face) }
+    prove usable == room_for(pile.face, letters)
+    proof one_more_pile(bag.piles[..at + 1], letters, values(ways))
     if usable > 0 { ways = with_pile(ways, pile.count, usable) }
   }
 
+  proof piles_count_handfuls(bag.piles, letters, [])
   ways[letters.size]
 }
 
@@ -33,11 +68,23 @@ fn empty_hand(largest: Size) -> List<Nat> {
 // Given the number of handfuls of each size, returns those numbers when a handful may also have up
 // to `usable` tiles from a further pile.
 fn with_pile(ways: [Nat], pile_size: Count, usable: Size) -> List<Nat> {
+  claim result.size == ways.size
+  claim every size in 0..ways.size {
+    result[size].value() == mixed(values(ways), pile_size, size, min(usable, size) + 1)
+  }
+
   choices = binomials(pile_size, usable)
   var extended = List<Nat>()
   for size in 0..ways.size {
+    invariant extended.size == size
+    invariant every done in 0..size {
+      extended[done].value() == mixed(values(ways), pile_size, done, min(usable, done) + 1)
+    }
+
     var total = Nat.zero()
     for taken in 0..min(usable, size) + 1 {
+      invariant total.value() == mixed(values(ways), pile_size, size, taken)
+
       total = total.add(choices[taken].mul(ways[size - taken]))
     }
 
@@ -49,8 +96,15 @@ fn with_pile(ways: [Nat], pile_size: Count, usable: Size) -> List<Nat> {
 
 // Returns the number of ways to choose k of n things, for each k from 0 to `largest`.
 fn binomials(n: Count, largest: Size) -> List<Nat> {
+  claim result.size == largest + 1
+  claim every k in 0..result.size { result[k].value() == choose(n, k) }
+
   var row: List<Nat> = [Nat.from_u64(1)]
   for k in 0..largest {
+    invariant row.size == k + 1
+      and every done in 0..row.size { row[done].value() == choose(n, done) }
+
+    proof next_binomial(n, k)
     if k >= n {
       row.push(Nat.zero())
     } else {
