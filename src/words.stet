@@ -3,12 +3,45 @@ import ./entries { Entry }
 import ./tiles { TileSet }
 
 pub type WordList { pub readonly words: Set<Text>, by_alphagram: Map<List<Char>, List<Text>> }
+  // Every word is filed under its alphagram, and nothing else is.
+  claim every word in @words {
+    @by_alphagram.get(alphagram(word.char_list())) is some(group) and group.has(word)
+  }
+  claim every letters, group in @by_alphagram {
+    every word in group { @words.has(word) and alphagram(word.char_list()) == letters }
+  }
+
+// The answers are all of the listed words that use exactly these letters, and no other words.
+pub spec fn is_full_answer(list: WordList, letters: [Char], answers: [Text]) -> Bool {
+  (every word in list.words {
+    if is_permutation(word.char_list(), letters) { answers.has(word) }
+  })
+    and every word in answers {
+      list.words.has(word) and is_permutation(word.char_list(), letters)
+    }
+}
 
 // Returns the letters in alphabetical order, which is the same for a word and all its anagrams.
-pub fn alphagram(letters: [Char]) -> List<Char> { letters.sorted() }
+pub fn alphagram(letters: [Char]) -> List<Char> {
+  claim is_permutation(result, letters)
+
+  letters.sorted()
+}
+
+proof fn anagrams_share_an_alphagram(a: [Char], b: [Char]) {
+  claim (alphagram(a) == alphagram(b)) == is_permutation(a, b)
+
+  if is_permutation(a, b) {
+    permutation_sorted(alphagram(a), alphagram(b), (x, y) => x < y)
+  }
+}
 
 // Reads a word from each line. A word that's listed twice counts once.
 pub fn WordList.parse(file: Str, bag: TileSet) -> WordList {
+  claim if succeeds {
+    every entry in entries.read(file) { result.words.has(entry.text) }
+  }
+
   var list = WordList { words: Set(), by_alphagram: Map() }
   for entry in entries.read(file) {
     check_word(entry, bag)
@@ -34,6 +67,14 @@ fn WordList.add(edit self, word: Str) {
 
 // Returns the words that use exactly these letters, in alphabetical order.
 pub fn WordList.anagrams(self, letters: [Char]) -> List<Text> {
+  claim is_full_answer(self, letters, result)
+
+  prove every word in @words {
+    (alphagram(word.char_list()) == alphagram(letters)) == is_permutation(word.char_list(), letters)
+  } by {
+    anagrams_share_an_alphagram(word.char_list(), letters)
+  }
+
   group = @by_alphagram.get(alphagram(letters)) else return []
   group.sorted()
 }
