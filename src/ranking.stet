@@ -2,24 +2,28 @@
 import big { Nat }
 import ./draws
 import ./tiles { TileSet }
-import ./words { WordList }
+import ./words { WordList, is_full_answer }
 
 // A set of letters, the words that they spell, and how many handfuls of tiles give them.
 pub data Group { letters: List<Char>, words: List<Text>, draws: Nat }
 
 // Returns the groups of one length, likeliest first. Those that can't be drawn come last.
 pub fn rank(list: WordList, bag: TileSet, length: Int) -> List<Group> {
-  var groups = list.alphagrams(length).map(letters => {
+  claim every j in 0..result.size {
+    every i in 0..j { result[i].draws.value() >= result[j].draws.value() }
+  }
+
+  claim every group in result {
+    group.draws.value() == draws.handfuls(draws.laid_out(bag.piles), [], group.letters)
+      and is_full_answer(list, group.letters, group.words)
+  }
+
+  var groups = list.alphagrams(length).sorted().map(letters => {
     Group { letters, words: list.anagrams(letters), draws: draws.spelling(bag, letters) }
   })
 
-  groups.sort_with((a, b) => ranks_above(a, b))
+  groups.sort_with((a, b) => a.draws.compare(b.draws) > 0)  // Ties stay in alphabetical order.
   groups
-}
-
-fn ranks_above(a: Group, b: Group) -> Bool {
-  order = a.draws.compare(b.draws)
-  order > 0 or (order == 0 and a.letters < b.letters)
 }
 
 // Returns a chance as people say it, such as "1 in 5,325", to the nearest whole number.

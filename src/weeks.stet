@@ -2,7 +2,7 @@
 import ./lessons { Lesson }
 import ./quiz { Question }
 import ./stems { Stem }
-import ./words { WordList }
+import ./words { WordList, is_full_answer }
 
 pub type Positive = Int where it >= 1
 
@@ -13,11 +13,19 @@ pub data Week { number: Int, lessons: List<Lesson>, questions: List<Question> }
 
 // Returns the schedule's weeks, or fewer if the player runs out of words to learn.
 pub fn plan(list: WordList, stems: [Stem], known: Set<Text>, schedule: Schedule) -> List<Week> {
+  claim lessons.all_teach(result.flat_map(week => week.lessons), known)
+  claim every week in result {
+    every question in week.questions { is_full_answer(list, question.letters, question.answers) }
+  }
+
   wanted = i128(schedule.weeks) * schedule.stems_per_week
   chosen = lessons.plan(stems, known, Size(min(wanted, stems.size)))
 
   var weeks = List<Week>()
   for batch in chosen.chunks(schedule.stems_per_week) {
+    invariant weeks.flat_map(week => week.lessons) + _rest.remaining().flat_map(later => later)
+      == chosen
+
     number = schedule.first_week + weeks.size
     weeks.push(Week {
       number,
