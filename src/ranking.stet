@@ -14,7 +14,8 @@ pub fn rank(list: WordList, bag: TileSet, length: Int) -> List<Group> {
   }
 
   claim every group in result {
-    group.draws.value() == draws.handfuls(draws.laid_out(bag.piles), [], group.letters)
+    group.letters.size == length
+      and group.draws.value() == draws.handfuls(draws.laid_out(bag.piles), [], group.letters)
       and is_full_answer(list, group.letters, group.words)
   }
 

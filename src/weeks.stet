@@ -18,6 +18,12 @@ pub fn plan(list: WordList, stems: [Stem], known: Set<Text>, schedule: Schedule)
     every question in week.questions { is_full_answer(list, question.letters, question.answers) }
   }
 
+  claim every week in result {
+    every word in week.new_words() {
+      any question in week.questions { is_permutation(word.char_list(), question.letters) }
+    }
+  }
+
   wanted = i128(schedule.weeks) * schedule.stems_per_week
   chosen = lessons.plan(stems, known, Size(min(wanted, stems.size)))
 
