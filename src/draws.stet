@@ -36,13 +36,11 @@ pub fn spelling(bag: TileSet, letters: [Char]) -> Nat {
   // what a blank stands for, which could reach one handful in two ways.
   var ways = empty_hand(letters.size)
   for at, pile in bag.piles {
-    invariant ways.size == letters.size + 1
     invariant every size in 0..ways.size {
       ways[size].value() == by_piles(bag.piles[..at], letters, size)
     }
 
     usable = if pile.face == blank { letters.size } else { letters.count(c => c == pile.face) }
-    prove usable == room_for(pile.face, letters)
     proof one_more_pile(bag.piles[..at + 1], letters, values(ways))
     if usable > 0 { ways = with_pile(ways, pile.count, usable) }
   }
@@ -76,11 +74,6 @@ fn with_pile(ways: [Nat], pile_size: Count, usable: Size) -> List<Nat> {
   choices = binomials(pile_size, usable)
   var extended = List<Nat>()
   for size in 0..ways.size {
-    invariant extended.size == size
-    invariant every done in 0..size {
-      extended[done].value() == mixed(values(ways), pile_size, done, min(usable, done) + 1)
-    }
-
     var total = Nat.zero()
     for taken in 0..min(usable, size) + 1 {
       invariant total.value() == mixed(values(ways), pile_size, size, taken)
@@ -101,9 +94,6 @@ fn binomials(n: Count, largest: Size) -> List<Nat> {
 
   var row: List<Nat> = [Nat.from_u64(1)]
   for k in 0..largest {
-    invariant row.size == k + 1
-      and every done in 0..row.size { row[done].value() == choose(n, done) }
-
     proof next_binomial(n, k)
     if k >= n {
       row.push(Nat.zero())

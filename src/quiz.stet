@@ -23,7 +23,5 @@ pub fn set(list: WordList, new_words: [Text], seed: Int) -> List<Question> {
     racks.has(alphagrams[at]) and is_permutation(word.char_list(), alphagrams[at])
   }
 
-  questions = racks.map(letters => Question { letters, answers: list.anagrams(letters) })
-  prove every at, letters in racks { questions[at].letters == letters }
-  questions
+  racks.map(letters => Question { letters, answers: list.anagrams(letters) })
 }

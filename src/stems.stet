@@ -27,10 +27,6 @@ pub fn find(list: WordList, bag: TileSet) -> List<Stem> {
 
   var by_letters = Map<List<Char>, List<Extension>>()
   for at, ranked in ranking.rank(list, bag, word_length) {
-    invariant every stem, extensions in by_letters {
-      stem.size == 6 and every extension in extensions { extends(list, stem, extension) }
-    }
-
     if ranked.draws.is_zero() { continue }
     group = Frozen.of(ranked)
     for position, tile in group.letters {

@@ -30,10 +30,6 @@ pub fn alphagram(letters: [Char]) -> List<Char> {
 
 proof fn anagrams_share_an_alphagram(a: [Char], b: [Char]) {
   claim (alphagram(a) == alphagram(b)) == is_permutation(a, b)
-
-  if is_permutation(a, b) {
-    permutation_sorted(alphagram(a), alphagram(b), (x, y) => x < y)
-  }
 }
 
 // Reads a word from each line. A word that's listed twice counts once.

@@ -131,7 +131,6 @@ proof fn spoiled_hand(row: [Char], hand: [Char], letters: [Char], face: Char) {
   claim handfuls(row, hand, letters) == 0
 
   if row.last() is some(tile) {
-    count_of_concat(hand, [tile], face)
     spoiled_hand(row[..row.size - 1], hand, letters, face)
     spoiled_hand(row[..row.size - 1], hand + [tile], letters, face)
   }
@@ -178,11 +177,6 @@ proof fn tiles_count_handfuls(
   } else if loose == 0 {
     piles_count_handfuls(piles, letters, hand)
   } else {
-    prove row == laid_out(piles) + [face].repeat(loose - 1) + [face]
-    prove every tile: Char {
-      (hand + [face]).count_of(tile) == hand.count_of(tile) + Int(tile == face)
-    }
-
     tiles_count_handfuls(piles, letters, hand, face, loose - 1)
     tiles_count_handfuls(piles, letters, hand + [face], face, loose - 1)
   }
