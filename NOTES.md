@@ -18,3 +18,22 @@
    one that's left.
 5. My answer sheet matches my quiz, and the quiz asks for every new word in that week's booklet.
 6. The coach's files are never overwritten, and he gets all of the books or none.
+
+## Other rules that a user would notice
+- A word with a letter that the tile file doesn't name is refused. Write `Q 0` for a letter that
+  only a blank can stand for. Tone marks aren't dropped, so leave them out of the lists.
+- A tile file with no `?` line has no blanks. One that names a tile twice, or has no tiles, is
+  refused, and so is an empty word list.
+- A word that's listed twice counts once.
+- A known word that isn't in the word list is ignored, with a warning.
+- Two players whose names differ only in case are refused.
+- A group that can't be drawn, such as PIZZAZZ in the English set, is ranked last and never taught.
+- Groups with equal draw counts are ranked alphabetically. Letters such as Ẹ come after Z.
+- Of two stems that are worth the same, the one with more new words is first, and then the
+  alphabetically earlier one.
+- A stem needn't be a word. If it spells any, the booklet shows them as a reminder, and they aren't
+  counted as taught.
+- A booklet shows all of a stem's words, and stars the new ones. The quiz leaves out groups that
+  have no new word.
+- The same inputs always give the same sheets, and asking for more weeks doesn't change earlier ones.
+- A player who runs out of words gets fewer weeks, or an empty folder.

@@ -1,8 +1,21 @@
 #!/bin/sh
-# Tries the built program, $PROGRAM, in an empty folder.
+# Runs README.md's examples with the built program, $PROGRAM, in an empty folder.
 set -eu
 
-printf 'A 1\nT 2\n? 1\n' > tiles
-printf 'at\nta\n' > words
-"$PROGRAM" rank --words words --tiles tiles --length 2 > out
-grep -Eq '^ +1 +AT +5 +1 in 1 +AT TA$' out
+cp -R "$(dirname "$0")/../example/." .
+
+"$PROGRAM" rank --words words.txt --tiles tiles.txt --top 3 > out
+diff - out <<END
+Rank  Letters      Draws  Chance      Words
+   1  AEILNOT  3,873,312  1 in 4,133  ELATION TOENAIL
+   2  AEINORS  3,873,312  1 in 4,133  ERASION
+   3  AEINOST  3,873,312  1 in 4,133  ATONIES
+END
+
+mkdir books  # An empty folder may be used.
+"$PROGRAM" books --words words.txt --tiles tiles.txt --weeks 2 --stems 1 --out books players/*.txt > out
+diff - out <<END
+Ada: 2 weeks, 2 stems, 52 new words
+Chidi: 2 weeks, 2 stems, 61 new words
+END
+grep -qxF 'Stem AEINST (TISANE): 34 new words' books/Ada/week-01-booklet.txt

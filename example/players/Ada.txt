@@ -1,0 +1,11 @@
+# The words that Ada knows.
+certain
+instead
+nastier
+painter
+parties
+retains
+stained
+teasing
+trained
+trainer

@@ -1,0 +1,1 @@
+# Chidi has just joined, and starts from nothing.
