@@ -47,4 +47,10 @@ pub fn find(list: WordList, bag: TileSet) -> List<Stem> {
   stems
 }
 
-pub fn Stem.words(self) -> List<Text> { @extensions.flat_map(extension => extension.group.words) }
+pub fn Stem.words(self) -> List<Text> {
+  claim every word: Text {
+    result.has(word) == any extension in @extensions { extension.group.words.has(word) }
+  }
+
+  @extensions.flat_map(extension => extension.group.words)
+}

@@ -45,4 +45,10 @@ pub fn plan(list: WordList, stems: [Stem], known: Set<Text>, schedule: Schedule)
 
 fn new_words_in(batch: [Lesson]) -> List<Text> { batch.flat_map(lesson => lesson.new_words) }
 
-pub fn Week.new_words(self) -> List<Text> { new_words_in(@lessons) }
+pub fn Week.new_words(self) -> List<Text> {
+  claim every word: Text {
+    result.has(word) == any lesson in @lessons { lesson.new_words.has(word) }
+  }
+
+  new_words_in(@lessons)
+}
