@@ -6,6 +6,14 @@ import ./words { WordList }
 pub data Player { name: Text, known: Set<Text>, unlisted: List<Entry> }
 
 pub fn Player.parse(file_name: Str, file: Str, list: WordList) -> Player {
+  // The player knows the listed words that are in their file, and no others.
+  claim if succeeds {
+    every word: Text {
+      result.known.has(word)
+        == (list.words.has(word) and any entry in entries.read(file) { entry.text == word })
+    }
+  }
+
   var player = Player { name: name_from(file_name), known: Set(), unlisted: [] }
   for entry in entries.read(file) {
     word = entry.word()

@@ -10,12 +10,15 @@ pub type WordList { pub readonly words: Set<Text>, by_alphagram: Map<List<Char>,
   claim every letters, group in @by_alphagram {
     every word in group { @words.has(word) and alphagram(word.char_list()) == letters }
   }
+  // No group is empty, or has a word twice.
+  claim every _, group in @by_alphagram { group.size > 0 and group.all_distinct(word => word) }
 
-// The answers are all of the listed words that use exactly these letters, and no other words.
+// The answers are all of the listed words that use exactly these letters, once each, and no others.
 pub spec fn is_full_answer(list: WordList, letters: [Char], answers: [Text]) -> Bool {
-  (every word in list.words {
-    if is_permutation(word.char_list(), letters) { answers.has(word) }
-  })
+  answers.all_distinct(word => word)
+    and (every word in list.words {
+      if is_permutation(word.char_list(), letters) { answers.has(word) }
+    })
     and every word in answers {
       list.words.has(word) and is_permutation(word.char_list(), letters)
     }
@@ -36,6 +39,12 @@ proof fn anagrams_share_an_alphagram(a: [Char], b: [Char]) {
 pub fn WordList.parse(file: Str, bag: TileSet) -> WordList {
   claim if succeeds {
     every entry in entries.read(file) { result.words.has(entry.text) }
+  }
+
+  claim if succeeds {
+    every word in result.words {
+      any entry in entries.read(file) { entry.text == word }
+    }
   }
 
   var list = WordList { words: Set(), by_alphagram: Map() }
