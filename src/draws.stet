@@ -28,9 +28,27 @@ pub spec fn handfuls(row: [Char], hand: [Char], letters: [Char]) -> Int {
   handfuls(rest, hand, letters) + handfuls(rest, hand + [tile], letters)
 }
 
+// Counts the ways to choose k of n tiles. The last tile is either left or taken.
+pub spec fn choose(n: Int, k: Int) -> Int {
+  decreases n
+  claim result >= 0
+  claim if k > n >= 0 or k < 0 { result == 0 }
+  claim if k == 0 { result == 1 }
+
+  if n <= 0 { Int(k == 0) } else { choose(n - 1, k) + choose(n - 1, k - 1) }
+}
+
+// Counts the handfuls of this size, whatever they spell.
+pub spec fn all_handfuls(bag: TileSet, size: Int) -> Int { choose(laid_out(bag.piles).size, size) }
+
 // Returns how many handfuls spell these letters, using every tile. A blank stands for any letter.
 pub fn spelling(bag: TileSet, letters: [Char]) -> Nat {
   claim result.value() == handfuls(laid_out(bag.piles), [], letters)
+
+  // No group is better than certain to be drawn.
+  claim result.value() <= all_handfuls(bag, letters.size) by {
+    handfuls_are_choices(laid_out(bag.piles), [], letters)
+  }
 
   // A handful is built by deciding how many tiles to take from each pile, and never by deciding
   // what a blank stands for, which could reach one handful in two ways.
@@ -51,8 +69,25 @@ pub fn spelling(bag: TileSet, letters: [Char]) -> Nat {
 
 // Returns how many handfuls of this size there are, whatever they spell.
 pub fn of_size(bag: TileSet, size: Size) -> Nat {
+  claim result.value() == all_handfuls(bag, size)
+
   var ways = empty_hand(size)
-  for pile in bag.piles { ways = with_pile(ways, pile.count, size) }
+  for at, pile in bag.piles {
+    invariant ways.size == size + 1
+    invariant every smaller in 0..ways.size {
+      ways[smaller].value() == choose(laid_out(bag.piles[..at]).size, smaller)
+    }
+
+    prove every smaller in 0..ways.size {
+      mixed(values(ways), pile.count, smaller, smaller + 1)
+        == choose(laid_out(bag.piles[..at]).size + pile.count, smaller)
+    } by {
+      mixed_choices(values(ways), laid_out(bag.piles[..at]).size, pile.count, smaller)
+    }
+
+    ways = with_pile(ways, pile.count, size)
+  }
+
   ways[size]
 }
 

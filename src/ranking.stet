@@ -29,6 +29,19 @@ pub fn rank(list: WordList, bag: TileSet, length: Int) -> List<Group> {
 
 // Returns a chance as people say it, such as "1 in 5,325", to the nearest whole number.
 pub fn describe_chance(lucky_handfuls: Nat, all_handfuls: Nat) -> Text {
-  odds = all_handfuls.add(lucky_handfuls.shr(1)).div_rem(lucky_handfuls) else return "never"
-  "1 in {odds.quotient.decimal().with_commas()}"
+  n = one_in(lucky_handfuls, all_handfuls) else return "never"
+  "1 in {n.decimal().with_commas()}"
+}
+
+// Returns the N of "1 in N", or none if there's no chance.
+fn one_in(lucky_handfuls: Nat, all_handfuls: Nat) -> Nat? {
+  spec lucky = lucky_handfuls.value()
+  claim (result is none) == (lucky == 0)
+
+  // N is within a half of the exact ratio, and a half is rounded up.
+  claim if result is some(n) {
+    -lucky < 2 * (n.value() * lucky - all_handfuls.value()) <= lucky
+  }
+
+  (try all_handfuls.add(lucky_handfuls.shr(1)).div_rem(lucky_handfuls)).quotient
 }

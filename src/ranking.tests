@@ -12,6 +12,7 @@ fn chance(lucky: u64, all: u64) -> Text { describe_chance(Nat.from_u64(lucky), N
 
 expect chance(3, 10) == "1 in 3"
 expect chance(4, 10) == "1 in 3"
+expect chance(7, 7) == "1 in 1"
 expect chance(3, 11) == "1 in 4"
 expect chance(1, 16_000) == "1 in 16,000"
 expect chance(0, 10) == "never"

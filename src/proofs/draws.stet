@@ -3,16 +3,6 @@ part of draws
 
 spec fn values(numbers: [Nat]) -> List<Int> { numbers.map(number => number.value()) }
 
-// Pascal's triangle.
-spec fn choose(n: Int, k: Int) -> Int {
-  decreases n
-  claim result >= 0
-  claim if k > n >= 0 or k < 0 { result == 0 }
-  claim if k == 0 { result == 1 }
-
-  if n <= 0 { Int(k == 0) } else { choose(n - 1, k) + choose(n - 1, k - 1) }
-}
-
 proof fn binomial_ratio(n: Int, k: Int) {
   require n >= 0
   decreases n
@@ -55,6 +45,33 @@ proof fn mixed_with_one_more_tile(ways: [Int], pile_size: Int, size: Int, limit:
     == mixed(ways, pile_size - 1, size, limit) + mixed(ways, pile_size - 1, size - 1, limit - 1)
 
   if limit > 0 { mixed_with_one_more_tile(ways, pile_size, size, limit - 1) }
+}
+
+// Vandermonde's identity: choosing from earlier tiles and from a pile is choosing from them all.
+proof fn mixed_choices(ways: [Int], earlier: Int, pile_size: Int, size: Int) {
+  require earlier >= 0, pile_size >= 0, -1 <= size < ways.size
+  require every smaller in 0..ways.size { ways[smaller] == choose(earlier, smaller) }
+  decreases pile_size
+  claim mixed(ways, pile_size, size, size + 1) == choose(earlier + pile_size, size)
+
+  if size < 0 { return }
+  if pile_size == 0 {
+    mixed_with_empty_pile(ways, size, size + 1)
+  } else {
+    mixed_choices(ways, earlier, pile_size - 1, size)
+    mixed_choices(ways, earlier, pile_size - 1, size - 1)
+    mixed_with_one_more_tile(ways, pile_size, size, size + 1)
+  }
+}
+
+proof fn handfuls_are_choices(row: [Char], hand: [Char], letters: [Char]) {
+  decreases row.size
+  claim handfuls(row, hand, letters) <= choose(row.size, letters.size - hand.size)
+
+  if row.last() is some(tile) {
+    handfuls_are_choices(row[..row.size - 1], hand, letters)
+    handfuls_are_choices(row[..row.size - 1], hand + [tile], letters)
+  }
 }
 
 // How many tiles with this face a handful can use.
