@@ -2,24 +2,41 @@
 import big { Nat }
 import ./draws
 import ./tiles { TileSet }
-import ./words { WordList, is_full_answer }
+import ./words { WordList, alphagram, is_full_answer }
 
 // A set of letters, the words that they spell, and how many handfuls of tiles give them.
 pub data Group { letters: List<Char>, words: List<Text>, draws: Nat }
 
+// The group's letters are in order and spell a word, and its words and its draw count are exact.
+pub spec fn is_exact(group: Group, list: WordList, bag: TileSet) -> Bool {
+  group.letters.is_sorted()
+    and group.words.size > 0
+    and is_full_answer(list, group.letters, group.words)
+    and group.draws.value() == draws.handfuls(draws.laid_out(bag.piles), [], group.letters)
+}
+
+spec fn ranks_above(a: Group, b: Group) -> Bool {
+  a.draws.value() > b.draws.value()
+    or (a.draws.value() == b.draws.value() and a.letters < b.letters)
+}
+
 // Returns the groups of one length, likeliest first. Those that can't be drawn come last.
 pub fn rank(list: WordList, bag: TileSet, length: Int) -> List<Group> {
+  claim every group in result { group.letters.size == length and is_exact(group, list, bag) }
   claim every j in 0..result.size {
-    every i in 0..j { result[i].draws.value() >= result[j].draws.value() }
+    every i in 0..j { ranks_above(result[i], result[j]) }
   }
 
-  claim every group in result {
-    group.letters.size == length
-      and group.draws.value() == draws.handfuls(draws.laid_out(bag.piles), [], group.letters)
-      and is_full_answer(list, group.letters, group.words)
+  // No word is left out, and no group is given twice.
+  claim every word in list.words {
+    if word.char_list().size == length {
+      any group in result { group.words.has(word) }
+    }
   }
 
-  var groups = list.alphagrams(length).sorted().map(letters => {
+  claim result.all_distinct(group => group.letters)
+
+  var groups = list.alphagrams(length).map(letters => {
     Group { letters, words: list.anagrams(letters), draws: draws.spelling(bag, letters) }
   })
 

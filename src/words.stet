@@ -26,7 +26,7 @@ pub spec fn is_full_answer(list: WordList, letters: [Char], answers: [Text]) -> 
 
 // Returns the letters in alphabetical order, which is the same for a word and all its anagrams.
 pub fn alphagram(letters: [Char]) -> List<Char> {
-  claim is_permutation(result, letters)
+  claim is_permutation(result, letters) and result.is_sorted()
 
   letters.sorted()
 }
@@ -84,7 +84,33 @@ pub fn WordList.anagrams(self, letters: [Char]) -> List<Text> {
   group.sorted()
 }
 
-// Returns one alphagram for each group of anagrams with this many letters.
+// Returns one alphagram for each group of anagrams with this many letters, in order.
 pub fn WordList.alphagrams(self, length: Int) -> List<List<Char>> {
-  @by_alphagram.keys().filter(letters => letters.size == length)
+  claim every j in 0..result.size {
+    every i in 0..j { result[i] < result[j] }
+  }
+
+  claim every letters in result {
+    letters.size == length and any word in @words { alphagram(word.char_list()) == letters }
+  }
+
+  claim every word in @words {
+    if word.char_list().size == length { result.has(alphagram(word.char_list())) }
+  }
+
+  prove every letters, group in @by_alphagram {
+    @words.has(group[0]) and alphagram(group[0].char_list()) == letters
+  }
+
+  var found = @by_alphagram.keys().filter(letters => letters.size == length)
+  prove found.all_distinct(letters => letters)
+  prove is_strict_weak_order(found, (a, b) => a < b)
+  found.sort_with((a, b) => a < b)
+  prove found.all_distinct(letters => letters)
+  prove every j in 0..found.size {
+    every i in 0..j { not (found[j] < found[i]) }
+  }
+
+  prove every letters in found { @by_alphagram.has(letters) }
+  found
 }
