@@ -15,7 +15,7 @@ pub spec fn is_exact(group: Group, list: WordList, bag: TileSet) -> Bool {
     and group.draws.value() == draws.handfuls(draws.laid_out(bag.piles), [], group.letters)
 }
 
-spec fn ranks_above(a: Group, b: Group) -> Bool {
+pub spec fn ranks_above(a: Group, b: Group) -> Bool {
   a.draws.value() > b.draws.value()
     or (a.draws.value() == b.draws.value() and a.letters < b.letters)
 }

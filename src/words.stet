@@ -35,6 +35,10 @@ proof fn anagrams_share_an_alphagram(a: [Char], b: [Char]) {
   claim (alphagram(a) == alphagram(b)) == is_permutation(a, b)
 }
 
+pub proof fn sorted_letters_are_the_alphagram(letters: [Char], word: [Char]) {
+  claim if letters.is_sorted() and is_permutation(word, letters) { alphagram(word) == letters }
+}
+
 // Reads a word from each line. A word that's listed twice counts once.
 pub fn WordList.parse(file: Str, bag: TileSet) -> WordList {
   claim if succeeds {
