@@ -13,6 +13,7 @@ pub data Week { number: Int, lessons: List<Lesson>, questions: List<Question> }
 
 // Returns the schedule's weeks, or fewer if the player runs out of words to learn.
 pub fn plan(list: WordList, stems: [Stem], known: Set<Text>, schedule: Schedule) -> List<Week> {
+  proved require stems.strictly_sorted((a, b) => a.letters < b.letters)
   claim lessons.all_teach(result.flat_map(week => week.lessons), known)
   claim every week in result {
     every question in week.questions { is_full_answer(list, question.letters, question.answers) }
