@@ -5,15 +5,24 @@ import ./words { WordList, alphagram, is_full_answer }
 // The answers include words that the player already knew.
 pub data Question { letters: List<Char>, answers: List<Text> }
 
+// Every answer is complete. Each new word is asked for by just one question, and nothing else is
+// asked.
+pub spec fn asks_for(questions: [Question], new_words: [Text], list: WordList) -> Bool {
+  (every question in questions {
+    is_full_answer(list, question.letters, question.answers)
+      and question.letters.is_sorted()
+      and any word in new_words { is_permutation(word.char_list(), question.letters) }
+  })
+    and questions.all_distinct(question => question.letters)
+    and every word in new_words {
+      any question in questions { is_permutation(word.char_list(), question.letters) }
+    }
+}
+
 // Returns a question for each group that has a new word. They're shuffled, or their order would
 // give the stems away. The same seed gives the same order.
 pub fn set(list: WordList, new_words: [Text], seed: Int) -> List<Question> {
-  claim every question in result { is_full_answer(list, question.letters, question.answers) }
-
-  // Every new word is asked for.
-  claim every word in new_words {
-    any question in result { is_permutation(word.char_list(), question.letters) }
-  }
+  claim asks_for(result, new_words, list)
 
   alphagrams = new_words.map(word => alphagram(word.char_list()))
   var racks = Set.of(alphagrams).keys()
@@ -21,6 +30,12 @@ pub fn set(list: WordList, new_words: [Text], seed: Int) -> List<Question> {
   rng.shuffle(edit racks)
   prove every at, word in new_words {
     racks.has(alphagrams[at]) and is_permutation(word.char_list(), alphagrams[at])
+  }
+
+  prove racks.all_distinct(letters => letters)
+  prove every letters in racks { alphagrams.has(letters) }
+  prove every letters in racks {
+    letters.is_sorted() and any word in new_words { is_permutation(word.char_list(), letters) }
   }
 
   racks.map(letters => Question { letters, answers: list.anagrams(letters) })

@@ -2,7 +2,7 @@
 import ./lessons { Lesson }
 import ./quiz { Question }
 import ./stems { Stem }
-import ./words { WordList, is_full_answer }
+import ./words { WordList }
 
 pub type Positive = Int where it >= 1
 
@@ -11,27 +11,55 @@ pub data Schedule { first_week: Positive, weeks: Positive, stems_per_week: Posit
 
 pub data Week { number: Int, lessons: List<Lesson>, questions: List<Question> }
 
+pub spec fn lessons_in(weeks: [Week]) -> List<Lesson> { weeks.flat_map(week => week.lessons) }
+
+// The weeks are numbered in order. None is empty or overfull, and only the last may be short.
+spec fn keep_to(weeks: [Week], schedule: Schedule) -> Bool {
+  weeks.size <= schedule.weeks and every at, week in weeks {
+    week.number == schedule.first_week + at
+      and 1 <= week.lessons.size <= schedule.stems_per_week
+      and (at == weeks.size - 1 or week.lessons.size == schedule.stems_per_week)
+  }
+}
+
+// Every rule for one player's weeks.
+pub spec fn is_course(
+  weeks: [Week],
+  list: WordList,
+  stems: [Stem],
+  known: Set<Text>,
+  schedule: Schedule,
+) -> Bool {
+  taught = lessons_in(weeks)
+  lessons.all_teach(taught, known)
+    and lessons.are_best_first(taught, stems, known)
+    and keep_to(weeks, schedule)
+    and (every week in weeks {
+      quiz.asks_for(week.questions, week.lessons.flat_map(lesson => lesson.new_words), list)
+    })
+    and (taught.size == schedule.weeks * schedule.stems_per_week
+      or every stem in stems { lessons.is_spent(stem, known, taught) })
+}
+
 // Returns the schedule's weeks, or fewer if the player runs out of words to learn.
 pub fn plan(list: WordList, stems: [Stem], known: Set<Text>, schedule: Schedule) -> List<Week> {
   proved require stems.strictly_sorted((a, b) => a.letters < b.letters)
-  claim lessons.all_teach(result.flat_map(week => week.lessons), known)
-  claim every week in result {
-    every question in week.questions { is_full_answer(list, question.letters, question.answers) }
-  }
-
-  claim every week in result {
-    every word in week.new_words() {
-      any question in week.questions { is_permutation(word.char_list(), question.letters) }
-    }
-  }
+  claim is_course(result, list, stems, known, schedule)
 
   wanted = i128(schedule.weeks) * schedule.stems_per_week
-  chosen = lessons.plan(stems, known, Size(min(wanted, stems.size)))
+  chosen = lessons.plan(stems, known, Size(min(wanted, Size.largest())))
 
   var weeks = List<Week>()
   for batch in chosen.chunks(schedule.stems_per_week) {
-    invariant weeks.flat_map(week => week.lessons) + _rest.remaining().flat_map(later => later)
-      == chosen
+    invariant lessons_in(weeks) + _rest.remaining().flat_map(later => later) == chosen
+    invariant keep_to(weeks, schedule)
+    invariant _rest.remaining().size == 0
+      or lessons_in(weeks).size == weeks.size * schedule.stems_per_week
+    invariant _rest.remaining().size == 0
+      or every week in weeks { week.lessons.size == schedule.stems_per_week }
+    invariant every week in weeks {
+      quiz.asks_for(week.questions, week.lessons.flat_map(lesson => lesson.new_words), list)
+    }
 
     number = schedule.first_week + weeks.size
     weeks.push(Week {
