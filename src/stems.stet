@@ -32,7 +32,7 @@ pub spec fn is_stem(stem: Stem, list: WordList, bag: TileSet) -> Bool {
     }
 }
 
-spec fn can_be_drawn(word: Text, bag: TileSet) -> Bool {
+pub spec fn can_be_drawn(word: Text, bag: TileSet) -> Bool {
   draws.handfuls(draws.laid_out(bag.piles), [], alphagram(word.char_list())) > 0
 }
 
@@ -90,6 +90,16 @@ pub fn find(list: WordList, bag: TileSet) -> List<Stem> {
 
   proof filed_groups_cover(stems, by_letters, groups, list, bag)
   stems
+}
+
+pub proof fn word_has_a_stem(stems: [Stem], list: WordList, bag: TileSet, word: Text) {
+  require are_all(stems, list, bag)
+  require list.words.has(word), word.char_list().size == 7, can_be_drawn(word, bag)
+  claim any stem in stems {
+    any extension in stem.extensions { extension.group.words.has(word) }
+  }
+
+  prove has_word_under(stems, alphagram(word.char_list()).without(0), word)
 }
 
 // A booklet never leaves a player thinking that a stem and a tile make no word, when they make one.
