@@ -1,3 +1,4 @@
+import random
 import ./draws
 import ./samples { Letter, english_tiles, spell }
 import ./stems as stem_finder
@@ -32,7 +33,7 @@ test "of two stems that are worth the same, the one with more new words is first
     == ["CCCCCC: CCCCCCD DCCCCCC", "AAAAAA: AAAAAAB"]
 }
 
-// Tries every stem of A, B and C afresh for each lesson.
+// For each lesson, takes each letter from each word that's left, and tries those stems afresh.
 fn slow_outline(tile_file: Str, listed: [Text], known: [Text]) -> List<Text> {
   bag = TileSet.parse(tile_file)
   var worth = Map<Text, Int>()
@@ -43,16 +44,16 @@ fn slow_outline(tile_file: Str, listed: [Text], known: [Text]) -> List<Text> {
 
   var lines = List<Text>()
   while not worth.is_empty() {
-    var choices = List<(Text, List<Text>)>()
-    for a in 0..=6 {
-      for b in 0..=6 - a {
-        stem = "A".repeat(a) + "B".repeat(b) + "C".repeat(6 - a - b)
-        taught =
-          worth.keys().filter(word => ["A", "B", "C"].all(c => word.count(c) >= stem.count(c)))
-        choices.push((stem, taught.sorted()))
+    var words_by_stem = Map<Text, Set<Text>>()
+    for word, _ in worth {
+      for at in 0..7 {
+        var letters = word.char_list()
+        _ = letters.remove(at)
+        words_by_stem.get_or_insert(Text.from_chars(letters.sorted()), Set()).add(word)
       }
     }
 
+    var choices = words_by_stem.map((stem, taught) => (copy stem, taught.keys().sorted()))
     choices.sort_by(((stem, taught)) => (-taught.sum(word => worth[word]), -taught.size, stem[..]))
     (best, learned) = choices[0]
     lines.push("{best}: {learned.join(" ")}")
@@ -73,5 +74,24 @@ test "agrees with trying every stem each time" (
   tile_file = "A {counts[0]}\nB {counts[1]}\nC {counts[2]}\n? {blanks}"
   listed = entries.map(entry => spell(entry.0))
   known = entries.filter(entry => entry.1).map(entry => spell(entry.0))
+  expect outline(tile_file, listed, known, 99) == slow_outline(tile_file, listed, known)
+}
+
+// Each word is an earlier one with a letter changed, so that many stems compete for the same words.
+test "agrees with trying every stem, on a larger alphabet" (seed: Int, blanks: Blanks) {
+  var rng = random.new(seed)
+  alphabet = "AEINRSTZẸỌṢ".char_list()
+  var tile_file = "? {blanks}\n"
+  for letter in alphabet { tile_file.add("{letter} {rng.below(5)}\n") }
+
+  var listed: List<Text> = ["RETAINS"], known = List<Text>()
+  for _ in 0..25 {
+    var letters = listed[rng.below(listed.size)].char_list()
+    letters[0] = alphabet[rng.below(alphabet.size)]
+    rng.shuffle(edit letters)
+    listed.push(Text.from_chars(letters))
+    if rng.below(4) == 0 { known.push(Text.from_chars(letters)) }
+  }
+
   expect outline(tile_file, listed, known, 99) == slow_outline(tile_file, listed, known)
 }

@@ -1,12 +1,16 @@
 #!/usr/bin/env python3
 """Runs $PROGRAM on a list as long as a tournament's, and checks what it writes by other means."""
+import gc
 import os
 import random
 import re
 import subprocess
 from collections import Counter, defaultdict
+from fractions import Fraction
+from functools import cache
+from heapq import heapify, heappop, heappush
 from itertools import combinations
-from math import comb, prod
+from math import comb, floor, prod
 from pathlib import Path
 
 TILES = dict(zip("ABCDEFGHIJKLMNOPQRSTUVWXYZ",
@@ -31,39 +35,110 @@ def draws(letters):
         for kept in set(combinations(letters, len(letters) - blanks)))
 
 
+@cache
+def chance(letters):
+    if counts[letters] == 0:
+        return ["never"]
+    ratio = Fraction(comb(sum(TILES.values()) + BLANKS, 7), counts[letters])
+    return ["1", "in", f"{floor(ratio + Fraction(1, 2)):,}"]
+
+
 def rows(text, label):
-    """Returns each row's letters and the cells after them, with its wrapped lines joined."""
+    """Returns the cells of each row that has such a label, with its wrapped lines joined."""
     joined = re.sub(r"\n {10,}", " ", text)
-    return [(letters, rest.split()) for letters, rest in re.findall(label + r" +(\w{7}) (.*)", joined)]
+    return [row.split() for row in re.findall(rf"^ *{label} .*", joined, re.MULTILINE)]
 
 
 def check_ranking():
-    printed = [line.split() for line in run("rank").splitlines()[1:]]
-    expected = sorted(groups, key=lambda letters: (-counts[letters], letters))
-    assert [(row[1], int(row[2].replace(",", ""))) for row in printed] == [
-        (letters, counts[letters]) for letters in expected]
+    assert [line.split() for line in run("rank").splitlines()[1:]] == [
+        [str(rank), letters, f"{counts[letters]:,}", *chance(letters), *groups[letters]]
+        for letters, rank in ranks.items()]
 
 
-def check_week(prefix, familiar):
-    """Checks one week's sheets, and adds its new words to `familiar`."""
+class Learner:
+    """Keeps every stem's score for one player exact, as each word is learned. The lowest wins."""
+
+    def __init__(self, known):
+        self.familiar = set()
+        self.scores = dict(beginner_scores)
+        self.learn(word for word in known if len(word) == 7)
+        self.heap = list(self.scores.values())
+        heapify(self.heap)
+
+    def learn(self, new):
+        """Returns the stems whose scores have changed."""
+        changed = set()
+        for word in new:
+            self.familiar.add(word)
+            letters = alphagram(word)
+            for stem in stems_of[letters]:
+                minus_worth, minus_words, _ = self.scores[stem]
+                self.scores[stem] = minus_worth + counts[letters], minus_words + 1, stem
+                changed.add(stem)
+        return changed
+
+    def learn_best_stem(self):
+        score = heappop(self.heap)
+        while score != self.scores[score[-1]]:
+            score = heappop(self.heap)
+        stem = score[-1]
+        new = {word for letters in by_stem[stem] for word in groups[letters]} - self.familiar
+        for other in self.learn(new):
+            heappush(self.heap, self.scores[other])
+        return stem, new
+
+
+def starred(letters, new):
+    return [word + "*" * (word in new) for word in groups[letters]]
+
+
+def added_tile(stem, letters):
+    return next(tile for tile in letters if letters.count(tile) > stem.count(tile))
+
+
+def count_of(n, noun):
+    return f"{n:,} {noun}" + "s" * (n != 1)
+
+
+def check_lesson(lesson, stem, new):
+    reminder = f" ({', '.join(anagrams[stem])})" if stem in anagrams else ""
+    assert new and lesson.startswith(f"{stem}{reminder}: {count_of(len(new), 'new word')}\n")
+    assert rows(lesson, r"\+\w") == [
+        [f"+{added_tile(stem, letters)}", letters, str(ranks[letters]), *chance(letters),
+         *starred(letters, new)]
+        for letters in sorted(by_stem[stem], key=ranks.get)]
+
+
+def check_week(folder, name, week, learner):
+    """Checks one week's sheets, and returns its numbers of stems and of new words."""
+    booklet, quiz, answers, new_words = [
+        Path(f"{folder}/{name}/week-{week:02}-{kind}.txt").read_text()
+        for kind in ["booklet", "quiz", "answers", "new-words"]]
+    for kind, sheet in [("booklet", booklet), ("quiz", quiz), ("answers", answers)]:
+        assert sheet.startswith(f"Week {week} {kind} for {name}\n")
+
     taught = set()
-    for lesson in Path(f"{prefix}-booklet.txt").read_text().split("\nStem ")[1:]:
-        shown = rows(lesson, r"\+\w")
-        assert {letters for letters, _ in shown} == by_stem[lesson[:6]]
-        new = {word for letters, _ in shown for word in groups[letters]} - familiar
-        assert new and new == set(re.findall(r"(\w+)\*", lesson))
-        familiar |= new
+    introduction, *lessons = booklet.split("\nStem ")
+    for lesson in lessons:
+        stem, new = learner.learn_best_stem()
+        check_lesson(lesson, stem, new)
         taught |= new
 
-    assert taught == set(Path(f"{prefix}-new-words.txt").read_text().splitlines()[1:])
-    questions = rows(Path(f"{prefix}-quiz.txt").read_text(), r"\d\.")
-    answers = rows(Path(f"{prefix}-answers.txt").read_text(), r"\d\.")
-    assert [(q, len(spaces)) for q, spaces in questions] == [(q, len(a)) for q, a in answers]
-    assert sorted(letters for letters, _ in answers) == sorted({alphagram(word) for word in taught})
-    for letters, listed in answers:
-        assert listed == [word + "*" * (word in taught) for word in groups[letters]]
+    assert f"has {len(lessons):,} stems and {len(taught):,} new words." in introduction
+    assert new_words.splitlines() == [f"# Week {week}", *sorted(taught)]
+
+    asked = [row[1] for row in rows(quiz, r"\d+\.")]
+    assert sorted(asked) == sorted({alphagram(word) for word in taught})
+    assert rows(quiz, r"\d+\.") == [
+        [f"{n}.", letters, *["_" * 12] * len(groups[letters])]
+        for n, letters in enumerate(asked, 1)]
+    assert rows(answers, r"\d+\.") == [
+        [f"{n}.", letters, *starred(letters, taught)] for n, letters in enumerate(asked, 1)]
+    assert f"out of {sum(len(groups[letters]) for letters in asked)}." in answers
+    return len(lessons), len(taught)
 
 
+gc.disable()  # Nothing here makes a cycle, and looking for them is slow.
 rng = random.Random(1)
 words = set()
 while len(words) < 300_000:
@@ -77,26 +152,35 @@ Path("words").write_text("\n".join(words))
 for name, known in team.items():
     Path(f"{name}.txt").write_text("\n".join(known))
 
-groups, by_stem = defaultdict(list), defaultdict(set)
+anagrams, by_stem, stems_of = defaultdict(list), defaultdict(set), defaultdict(set)
 for word in words:
-    if len(word) == 7:
-        groups[alphagram(word)].append(word)
+    anagrams[alphagram(word)].append(word)
+groups = {letters: listed for letters, listed in anagrams.items() if len(letters) == 7}
 counts = {letters: draws(letters) for letters in groups}
+likeliest_first = sorted(groups, key=lambda letters: (-counts[letters], letters))
+ranks = {letters: rank for rank, letters in enumerate(likeliest_first, 1)}
 for letters in groups:
     if counts[letters] > 0:
-        for stem in combinations(letters, 6):
-            by_stem["".join(stem)].add(letters)
+        stems_of[letters] = {"".join(stem) for stem in combinations(letters, 6)}
+        for stem in stems_of[letters]:
+            by_stem[stem].add(letters)
+beginner_scores = {
+    stem: (-sum(counts[letters] * len(groups[letters]) for letters in unlocked),
+           -sum(len(groups[letters]) for letters in unlocked), stem)
+    for stem, unlocked in by_stem.items()}
 
 check_ranking()
 
-run("books", "--out", "year", "--weeks", "52", *[f"{name}.txt" for name in team])
-for name, known in team.items():
-    familiar = set(known)
-    for week in range(1, 53):
-        check_week(f"year/{name}/week-{week:02}", familiar)
+summaries = run("books", "--out", "year", "--weeks", "52", *[f"{name}.txt" for name in team])
+for (name, known), summary in zip(team.items(), summaries.splitlines(), strict=True):
+    learner = Learner(known)
+    stem_counts, word_counts = zip(*[check_week("year", name, n, learner) for n in range(1, 53)])
+    assert set(stem_counts) == {3} and len(os.listdir(f"year/{name}")) == 52 * 4
+    assert summary == f"{name}: 52 weeks, 156 stems, {sum(word_counts):,} new words"
 
 # A course that's long enough teaches every word that can be drawn.
 run("books", "--out", "all", "--weeks", "1", "--stems", "1000000", "player1.txt")
-familiar = set(team["player1"])
-check_week("all/player1/week-01", familiar)
-assert all(word in familiar for letters in groups if counts[letters] for word in groups[letters])
+learner = Learner(team["player1"])
+check_week("all", "player1", 1, learner)
+assert all(
+    word in learner.familiar for letters in groups if counts[letters] for word in groups[letters])
