@@ -157,6 +157,15 @@ fn report(exit_code: u8, message: Str) -> u8 {
 }
 
 fn main() -> u8 {
+  // All that's written is one folder, in one all-or-nothing save.
+  claim never uses files except [
+    io.read_text,
+    file_trees.save_tree_with,
+    file_trees.TreeWriter.add_folder,
+    file_trees.TreeWriter.add_file,
+  ]
+  claim file_trees.save_tree_with.calls.size <= 1
+
   options = cli.read<Options>("tileword") catch e { return cli.report(e) }
   run(options) catch failure {
     return match failure {

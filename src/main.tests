@@ -96,6 +96,21 @@ test "adding a week's new words to a player's file carries on with the next week
   })
 }
 
+test "a dotted letter is the same tile in every file, however it was typed" with scenarios {
+  with_tool(() => {
+    write_file("tiles", "A 9\nE 5\ne\u{323} 4\nJ 2\nL 4\nO 3\nR 4\n")
+    write_file("words", "ẹjalaro\nOLAJE\u{323}RA\nejalaro\n")
+    write_file("Ada.txt", "e\u{323}jalaro\n")
+    expect run_command("books {inputs} --out first Ada.txt")
+      == CommandResult { stdout: "Ada: 1 week, 1 stem, 2 new words (all that are left to learn)\n" }
+    expect contents("first/Ada/week-01-answers.txt").contains("AAJLORẸ  OLAJẸRA*  ẸJALARO\n")
+
+    write_file("Ada.txt", contents("Ada.txt") + contents("first/Ada/week-01-new-words.txt"))
+    expect run_command("books {inputs} --out next Ada.txt")
+      == CommandResult { stdout: "Ada: no seven-letter words to learn\n" }
+  })
+}
+
 test "the coach hears of an unlisted word, and of a player who knows everything" with scenarios {
   with_tool(() => {
     write_file("Ada.txt", "retians\n{word_file}")
@@ -114,6 +129,8 @@ test "nothing is written if one player can't have a book" with scenarios {
       == refusal(1, "ADA.old: another player is also called ADA")
     expect run_command("books {inputs} --out out Ada.txt 'A\tB'").exit_code == 1
     expect run_command("books {inputs} --out out Ada.txt gone").exit_code == 2
+    expect run_command("books {inputs} --out out Ada.txt tiles")
+      == refusal(1, "tiles:1: expected one word on the line")
     expect run_command(
       "books {inputs} --out out --first-week 9223372036854775807 Ada.txt"
     ).exit_code == 2
@@ -132,6 +149,17 @@ test "neither an input nor an earlier run's books are replaced" with scenarios {
     expect run_command("books {inputs} --out out --stems 1 Ada.txt")
       == refusal(3, "can't create out: it already exists")
     expect contents("out/Ada/week-01-quiz.txt") == before
+  })
+}
+
+test "a folder that has any file in it is left as it was" with scenarios {
+  with_tool(() => {
+    path = each("team/Chidi.txt", "team/.notes", "team/Ada/week-01-quiz.txt")
+    write_file(path, "quickly\n")
+    expect run_command("books {inputs} --out team Ada.txt {path}")
+      == refusal(3, "can't create team: it already exists")
+    expect contents(path) == "quickly\n"
+    expect read_file("team/Ada/week-01-booklet.txt") is none
   })
 }
 

@@ -17,6 +17,13 @@ pub type TileSet { pub readonly piles: List<Pile> }
 
 // Reads lines such as "E 12" and "? 2".
 pub fn TileSet.parse(file: Str) -> TileSet {
+  // There's a pile for each line, and no other.
+  claim if succeeds {
+    lines = entries.read(file)
+    result.piles.size == lines.size
+      and every at, pile in result.piles { parse_pile(lines[at]) == pile }
+  }
+
   var piles = List<Pile>()
   for entry in entries.read(file) {
     pile = parse_pile(entry)

@@ -11,3 +11,8 @@ test "a bad line is refused by its number" {
   line = each("E", "E 1 2", "GB 2", "3 3", "E -1", "E 1.5", "E 9223372036854775808", "a 2")
   expect TileSet.parse("A 9\n\n{line}\n") fails BadLine { number: 3, .. }
 }
+
+test "any count is read exactly" (letters: Count, blanks: Count) {
+  expect TileSet.parse("? {blanks}\nṣ {letters}").piles
+    == [Pile { face: '?', count: blanks }, Pile { face: 'Ṣ', count: letters }]
+}
