@@ -141,7 +141,6 @@ fn assess(stems: [Stem], stem_index: Size, familiar: Set<Text>) -> Candidate {
 
   var candidate = Candidate { stem_index, new_word_count: 0, worth: Nat.zero() }
   for at, extension in stems[stem_index].extensions {
-    invariant candidate.stem_index == stem_index
     invariant candidate.new_word_count
       == stems[stem_index].extensions[..at].sum(done => new_in(done, familiar, []))
     invariant candidate.worth.value() == stems[stem_index].extensions[..at].sum(
@@ -150,7 +149,6 @@ fn assess(stems: [Stem], stem_index: Size, familiar: Set<Text>) -> Candidate {
 
     spec before = candidate
     for position, word in extension.group.words {
-      invariant candidate.stem_index == stem_index
       invariant candidate.new_word_count - before.new_word_count
         == extension.group.words[..position].count(done => is_new(done, familiar, []))
       invariant candidate.worth.value() - before.worth.value()

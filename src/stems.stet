@@ -76,17 +76,10 @@ pub fn find(list: WordList, bag: TileSet) -> List<Stem> {
   groups = ranking.rank(list, bag, word_length)
   by_letters = file_under_stems(groups)
   var stems = by_letters.map((letters, extensions) => Stem { letters, extensions })
-  prove every stem in stems { is_filed(stem.letters, stem.extensions, groups) }
   prove stems.all_distinct(stem => stem.letters)
   prove is_strict_weak_order(stems, (a, b) => a.letters < b.letters)
   stems.sort_with((a, b) => a.letters < b.letters)
-  prove stems.all_distinct(stem => stem.letters)
   prove every stem in stems { is_filed(stem.letters, stem.extensions, groups) }
-  prove every letters, extensions in by_letters {
-    any stem in stems {
-      stem.letters == letters and identical(stem.extensions, extensions)
-    }
-  }
 
   proof filed_groups_cover(stems, by_letters, groups, list, bag)
   stems
@@ -98,8 +91,6 @@ pub proof fn word_has_a_stem(stems: [Stem], list: WordList, bag: TileSet, word: 
   claim any stem in stems {
     any extension in stem.extensions { extension.group.words.has(word) }
   }
-
-  prove has_word_under(stems, alphagram(word.char_list()).without(0), word)
 }
 
 // A booklet never leaves a player thinking that a stem and a tile make no word, when they make one.
@@ -166,14 +157,8 @@ fn file_under_stems(groups: [Group]) -> Map<List<Char>, List<Extension>> {
         every extension in earlier { extension.rank <= at }
       }
 
-      spec before = by_letters
       by_letters.get_or_insert(letters, []).push(Extension { tile, rank: at + 1, group })
       prove has_rank(by_letters, letters, at + 1)
-      prove every stem: List<Char> {
-        every rank: Int {
-          if has_rank(before, stem, rank) { has_rank(by_letters, stem, rank) }
-        }
-      }
     }
   }
 

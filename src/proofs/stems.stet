@@ -89,7 +89,5 @@ proof fn rest_is_the_stem(letters: [Char], position: Int, stem: [Char]) {
   claim letters.without(position) == stem
 
   rest = letters.without(position)
-  prove rest.is_sorted()
-  prove is_permutation(rest, stem)
   permutation_sorted(rest, stem, (a, b) => a < b)
 }
