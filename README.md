@@ -39,19 +39,34 @@ It exits with 1 for a mistake in a file, 2 for a wrong option or a file that can
 it can't write its output.
 
 ## How far it's checked
-Proved, for every word list and tile set:
+Proved, for every word list, tile set and team, in any run that finishes:
+- The word list has just the words on its file's lines. A player knows just the listed words in
+  their own file.
 - A draw count is exactly what you'd get by trying every handful from the bag once, blanks included.
-- In the ranking, no group comes before one with a larger draw count.
-- A quiz answer has every listed word that uses exactly its letters, and no other word.
-- A week's quiz has a question for each of that week's new words.
-- A stem has six letters, and the words under it are listed words that take one more tile.
+  So is the number of all handfuls. The N of "1 in N" is the nearest whole number to their ratio.
+- The ranking has every group of its length once, likeliest first, with ties in alphabetical order.
+- A lesson's stem has six letters. Under it are all of the listed words that take one more tile and
+  can be drawn, and no others, and each group has its rank in the ranking.
 - Each stem chosen has a word that the player doesn't know, and that no earlier stem in the run has.
+  Just those words are called new.
+- Each stem chosen is the best one left: no other's new words have a larger total of draw counts.
+  Ties go as NOTES.md says.
+- Each player gets the weeks that were asked for, numbered in order and full, unless there's no
+  seven-letter word left to learn that can be drawn. Then only the last week may be short.
+- A week's quiz has one question for each group that has one of that week's new words, and no other.
+- A quiz answer has every listed word that uses exactly its letters, once each, and no other word.
+- A run writes no file except through one save of one folder.
 
-Only tested:
-- That no group or stem is overlooked, that the best stem is chosen next, and that the lessons fill
-  the weeks that were asked for. The choice of stems is compared with a slow version.
-- Reading the files, the "1 in N" chances, and laying the results out as sheets, including that an
-  answer sheet matches its quiz. A separate script checks the sheets for 300,000 words, ten players
-  and 52 weeks. Writing those takes about three seconds.
-- That nothing is overwritten, and that the folder appears whole or not at all, even if the power
-  fails or two runs meet.
+The proofs begin once a file's lines have been read, and end at each player's weeks, which their
+sheets are laid out from. They rely on Stet's libraries. What comes before and after is only tested:
+- Reading a line: its comment, its case, a dotted letter and a tile's count, and which lines and
+  files are refused. So is passing the options and the players' files to the proved code.
+- The text of the ranking, the sheets and the summary, including that an answer sheet matches its
+  quiz, and the stars, totals and chances that they show. A separate script works all of it out
+  again, with the order of the stems, for 300,000 words, ten players and 52 weeks. Writing those
+  books takes about three seconds.
+- That the save overwrites nothing, and that the folder appears whole or not at all, even if the
+  power fails or two runs meet.
+
+Checked as it runs: that the options are in range, and that no file outside `--out` is changed,
+apart from the save's own temporary folder beside it.
