@@ -62,7 +62,7 @@ sheets are laid out from. They rely on Stet's libraries. What comes before and a
 - Reading a line: its comment, its case, a dotted letter and a tile's count, and which lines and
   files are refused. So is passing the options and the players' files to the proved code.
 - The text of the ranking, the sheets and the summary, including that an answer sheet matches its
-  quiz, and the stars, totals and chances that they show. A separate script works all of it out
+  quiz, and the stars, totals and chances that they show. A separate script works every row out
   again, with the order of the stems, for 300,000 words, ten players and 52 weeks. Writing those
   books takes about three seconds.
 - That the save overwrites nothing, and that the folder appears whole or not at all, even if the
