@@ -111,6 +111,15 @@ test "a dotted letter is the same tile in every file, however it was typed" with
   })
 }
 
+test "a comment hides no more than its line, in files whose lines end in CR" with scenarios {
+  with_tool(() => {
+    write_file("words", "RETAINS  # common\rNASTIER\r")
+    write_file("Ada.txt", "# The words that Ada knows.\rretains\r")
+    expect run_command("books {inputs} --out out Ada.txt").exit_code == 0
+    expect contents("out/Ada/week-01-answers.txt").ends_with("AEINRST  NASTIER*  RETAINS\n")
+  })
+}
+
 test "the coach hears of an unlisted word, and of a player who knows everything" with scenarios {
   with_tool(() => {
     write_file("Ada.txt", "retians\n{word_file}")
