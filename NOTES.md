@@ -24,6 +24,7 @@
   only a blank can stand for. Tone marks aren't dropped, so leave them out of the lists.
 - A tile file with no `?` line has no blanks. One that names a tile twice, or has no tiles, is
   refused, and so is an empty word list.
+- A line may end in LF, CR LF, CR or any of Unicode's other line breaks. A comment ends there too.
 - A word that's listed twice counts once.
 - A known word that isn't in the word list is ignored, with a warning.
 - Two players whose names differ only in case are refused.

@@ -10,13 +10,22 @@ pub data Entry { line_number: Int, text: Text }
 // even if it was typed as a letter and a dot.
 pub fn read(file: Str) -> List<Entry> {
   var entries = List<Entry>()
-  for index, line in file.trim_prefix("\u{feff}").lines() {
+  for index, line in lines_of(file.trim_prefix("\u{feff}")) {
     text = unicode.trim(line.cut('#').0)
     if text.is_empty() { continue }
     entries.push(Entry { line_number: index + 1, text: unicode.nfc(unicode.upper(text)) })
   }
 
   entries
+}
+
+// `lines` only knows LF and CR LF, and a comment would run on past any other line ending.
+fn lines_of(file: Str) -> List<Str> {
+  file.lines().flat_map(line => unicode.split_where(line, ends_a_line))
+}
+
+fn ends_a_line(c: Char) -> Bool {
+  c is '\r' | '\u{b}' | '\u{c}' | '\u{85}' | '\u{2028}' | '\u{2029}'
 }
 
 pub fn Entry.problem(self, message: Str) -> BadLine { BadLine { number: @line_number, message } }
