@@ -120,6 +120,15 @@ test "a comment hides no more than its line, in files whose lines end in CR" wit
   })
 }
 
+test "files that each begin with a byte-order mark can be joined" with scenarios {
+  with_tool(() => {
+    write_file("Ada.txt", "\u{feff}retains\n\u{feff}nastier\n")
+    write_file("words", each("RETAINS\nNASTIER\n", "\u{feff}RETAINS\n\u{feff}NASTIER\n"))
+    expect run_command("books {inputs} --out out Ada.txt")
+      == CommandResult { stdout: "Ada: no seven-letter words to learn\n" }
+  })
+}
+
 test "the coach hears of an unlisted word, and of a player who knows everything" with scenarios {
   with_tool(() => {
     write_file("Ada.txt", "retians\n{word_file}")
