@@ -5,13 +5,30 @@ const endings: List<Text> = ["\n", "\r\n", "\r", "\u{b}", "\u{c}", "\u{85}", "\u
 
 type Ending = Int where 0 <= it < endings.size
 
-// What the coach sees on one line. The word may be empty.
-data Line { word: List<Letter>, comment: Text?, ending: Ending }
+// Spaces, a byte-order mark, characters with no width, marks of direction and a soft hyphen.
+const unseen: List<Char> =
+  " \t\u{a0}\u{3000}\u{feff}\u{200b}\u{200d}\u{2060}\u{200e}\u{202c}\u{ad}".char_list()
+
+type Unseen = Int where 0 <= it < unseen.size
+
+// One line of a file. The word may be empty.
+data Line {
+  before: List<Unseen>,
+  word: List<Letter>,
+  after: List<Unseen>,
+  comment: Text?,
+  ending: Ending,
+}
+
+fn padding(choices: [Unseen]) -> Text { Text.from_chars(choices.map(choice => unseen[choice])) }
 
 fn Line.typed(self) -> Text {
-  var text = "{spell(@word).lower_ascii()} "
+  var text = padding(@before) + spell(@word).lower_ascii() + padding(@after)
   if @comment is some(comment) { text.add("#{comment}") }
   for ending in endings { text = text.replace(ending, "#") }
+
+  // An empty line's LF would pair up with a CR before it.
+  if text.is_empty() { text.add(" ") }
   text + endings[@ending]
 }
 
