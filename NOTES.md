@@ -25,6 +25,8 @@
 - A tile file with no `?` line has no blanks. One that names a tile twice, or has no tiles, is
   refused, and so is an empty word list.
 - A line may end in LF, CR LF, CR or any of Unicode's other line breaks. A comment ends there too.
+- Spaces and invisible characters, such as a byte-order mark, are dropped from both ends of an entry.
+  One inside a word isn't dropped, so that word is refused or, in a player's file, not recognized.
 - A word that's listed twice counts once.
 - A known word that isn't in the word list is ignored, with a warning.
 - Two players whose names differ only in case are refused.

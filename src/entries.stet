@@ -10,8 +10,8 @@ pub data Entry { line_number: Int, text: Text }
 // even if it was typed as a letter and a dot.
 pub fn read(file: Str) -> List<Entry> {
   var entries = List<Entry>()
-  for index, line in lines_of(file.trim_prefix("\u{feff}")) {
-    text = unicode.trim(line.cut('#').0)
+  for index, line in lines_of(file) {
+    text = unicode.trim_where(line.cut('#').0, is_unseen)
     if text.is_empty() { continue }
     entries.push(Entry { line_number: index + 1, text: unicode.nfc(unicode.upper(text)) })
   }
@@ -27,6 +27,9 @@ fn lines_of(file: Str) -> List<Str> {
 fn ends_a_line(c: Char) -> Bool {
   c is '\r' | '\u{b}' | '\u{c}' | '\u{85}' | '\u{2028}' | '\u{2029}'
 }
+
+// Joining files leaves a byte-order mark on a later line, and pasted text brings others like it.
+fn is_unseen(c: Char) -> Bool { c.is_space() or unicode.is_default_ignorable(c) }
 
 pub fn Entry.problem(self, message: Str) -> BadLine { BadLine { number: @line_number, message } }
 
