@@ -139,6 +139,15 @@ test "the coach hears of an unlisted word, and of a player who knows everything"
   })
 }
 
+test "a dot in a player's name isn't taken for an extension" with scenarios {
+  with_tool(() => {
+    write_file("Mr. Okon", "")
+    write_file("Mr. Bello", "")
+    expect run_command("books {inputs} --out out 'Mr. Okon' 'Mr. Bello'").stderr == ""
+    expect contents("out/Mr. Okon/week-01-quiz.txt").starts_with("Week 1 quiz for Mr. Okon\n")
+  })
+}
+
 test "nothing is written if one player can't have a book" with scenarios {
   with_tool(() => {
     write_file("ADA.old", "")
