@@ -20,3 +20,13 @@ expect name_from("Ada.txt") == "Ada"
 expect name_from("Ada") == "Ada"
 expect name_from("T. Okon.txt") == "T. Okon"
 expect name_from("...txt") == "...txt"
+
+const name_parts: List<Text> = ["Ada", "Ọlá", "Okon-Bello", "Mr.", "T.", "N.J.", "Jr.", "(2)"]
+
+type NamePart = Int where 0 <= it < name_parts.size
+type Name = List<NamePart> where it.size > 0
+
+test "a player keeps their whole name, with or without an extension" (parts: Name) {
+  name = parts.map(part => name_parts[part]).join(" ")
+  expect name_from(name + each("", ".txt", ".TXT", ".csv")) == name
+}
