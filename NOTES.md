@@ -29,6 +29,8 @@
   One inside a word isn't dropped, so that word is refused or, in a player's file, not recognized.
 - A word that's listed twice counts once.
 - A known word that isn't in the word list is ignored, with a warning.
+- A player's name is their file's, less any extension: a last dot with only A to Z or digits after
+  it. So "T. Okon" and "T.Okon.txt" keep the surname, but "T.Okon" doesn't.
 - Two players whose names differ only in case are refused.
 - A group that can't be drawn, such as PIZZAZZ in the English set, is ranked last and never taught.
 - Groups with equal draw counts are ranked alphabetically. Letters such as Ẹ come after Z.

@@ -25,6 +25,11 @@ pub fn Player.parse(file_name: Str, file: Str, list: WordList) -> Player {
 
 // Drops the extension, unless that would leave nothing that can name a folder.
 fn name_from(file_name: Str) -> Str {
-  (name, _) = file_name.cut_last('.')
-  if name.trim_chars(".").is_empty() { file_name } else { name }
+  (name, some(ending)) = file_name.cut_last('.') else return file_name
+  if is_extension(ending) and not name.trim_chars(".").is_empty() { name } else { file_name }
+}
+
+// What follows the dot in "Mr. Okon" or "Ada Jr." is part of the name.
+fn is_extension(ending: Str) -> Bool {
+  not ending.is_empty() and ending.bytes.all(byte => byte.is_letter() or byte.is_digit())
 }
