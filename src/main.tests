@@ -148,6 +148,15 @@ test "a dot in a player's name isn't taken for an extension" with scenarios {
   })
 }
 
+test "the coach is told when a player's file has a name that isn't UTF-8" with scenarios {
+  with_tool(() => {
+    name = system.decode_file_name(concat(["Ad", [0xe9], ".txt"]))
+    write_file(name, "")
+    expect run_command("books {inputs} --out out {name}")
+      == refusal(1, `Ad\x{e9}.txt: the file's name isn't UTF-8`)
+  })
+}
+
 test "nothing is written if one player can't have a book" with scenarios {
   with_tool(() => {
     write_file("ADA.old", "")
