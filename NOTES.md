@@ -31,7 +31,8 @@
 - A known word that isn't in the word list is ignored, with a warning.
 - A player's name is their file's, less any extension: a last dot with only A to Z or digits after
   it. So "T. Okon" and "T.Okon.txt" keep the surname, but "T.Okon" doesn't.
-- Two players whose names differ only in case are refused.
+- Two players whose names differ only in case are refused. So is a name that isn't UTF-8, or has a
+  control character.
 - A group that can't be drawn, such as PIZZAZZ in the English set, is ranked last and never taught.
 - Groups with equal draw counts are ranked alphabetically. Letters such as Ẹ come after Z.
 - Of two stems that are worth the same, the one with more new words is first, and then the

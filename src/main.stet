@@ -78,8 +78,10 @@ fn read_team(files: [cli.File], list: WordList) -> List<Player> {
   var team = List<Player>(), names = Set<Text>()
   for file in files {
     contents = read_text(file)
-    file_name = file.path().name() else panic("a file that could be read has a name")
-    player = Player.parse("{file_name}", contents, list) catch BadLine(line) {
+    raw_name = file.path().name() else panic("a file that could be read has a name")
+    file_name = raw_name.bytes.utf8()
+      else fail Failure.bad_contents("{file.text()}: the file's name isn't UTF-8")
+    player = Player.parse(file_name, contents, list) catch BadLine(line) {
       fail bad_line(file, line)
     }
 
