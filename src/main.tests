@@ -42,7 +42,7 @@ test "rank lists the seven-letter groups" with scenarios {
 
 test "rank takes a length and a number of rows" with scenarios {
   with_tool(() => {
-    expect run_command("rank {inputs} --length 3").stdout.ends_with("EAT TEA\n")
+    expect run_command("rank {inputs} --length 3").stdout.ends_with("1,143  1 in 141  EAT TEA\n")
     expect run_command("rank {inputs} --top 2").stdout.lines().size == 3
     expect run_command("rank {inputs} --top 9223372036854775807").stdout.lines().size == 6
     expect run_command("rank {inputs} --length 9223372036854775807").stdout.contains("no words of")
@@ -60,6 +60,9 @@ test "a mistake in a file is reported with its place" with scenarios {
       == refusal(1, "bad:1: expected one word on the line")
     expect run_command("rank --words words --tiles empty")
       == refusal(1, "empty: there are no tiles")
+    write_file("zeros", "A 0\n? 0\n")
+    expect run_command("rank --words words --tiles zeros")
+      == refusal(1, "zeros: there are no tiles")
     expect run_command("rank --words empty --tiles tiles")
       == refusal(1, "empty: there are no words")
     expect run_command("rank --words gone --tiles tiles")
@@ -93,6 +96,33 @@ test "adding a week's new words to a player's file carries on with the next week
     for kind in ["booklet", "quiz", "answers"] {
       expect contents("next/Ada/week-02-{kind}.txt") == contents("first/Ada/week-02-{kind}.txt")
     }
+  })
+}
+
+// No two of these words share a stem, so each is a lesson.
+fn write_thirteen_lessons() {
+  letters = "ABCDEFGHIJKLM".char_list().map(letter => "{letter}")
+  write_file("tiles", letters.map(letter => "{letter} 7\n").join(""))
+  write_file("words", letters.map(letter => letter.repeat(7)).join("\n"))
+}
+
+test "a course is 4 weeks of 3 stems, and the coach hears if the last is short" with scenarios {
+  with_tool(() => {
+    write_thirteen_lessons()
+    expect run_command("books {inputs} --out usual Bola.txt").stdout
+      == "Bola: 4 weeks, 12 stems, 12 new words\n"
+    expect run_command("books {inputs} --out longer --weeks 5 Bola.txt").stdout
+      == "Bola: 5 weeks, 13 stems, 13 new words (all that are left to learn)\n"
+  })
+}
+
+test "a week's questions are in the same order when a later run writes it again" with scenarios {
+  with_tool(() => {
+    write_thirteen_lessons()
+    expect run_command("books {inputs} --out first --stems 6 Bola.txt").exit_code == 0
+    write_file("Bola.txt", contents("first/Bola/week-01-new-words.txt"))
+    expect run_command("books {inputs} --out next --stems 6 --first-week 2 Bola.txt").exit_code == 0
+    expect contents("next/Bola/week-02-answers.txt") == contents("first/Bola/week-02-answers.txt")
   })
 }
 
@@ -163,6 +193,9 @@ test "nothing is written if one player can't have a book" with scenarios {
     write_file("A\tB", "")
     expect run_command("books {inputs} --out out Ada.txt ADA.old")
       == refusal(1, "ADA.old: another player is also called ADA")
+    write_file("\u{1ecc}la", "")
+    write_file("O\u{323}la", "")
+    expect run_command("books {inputs} --out out \u{1ecc}la O\u{323}la").exit_code == 1
     expect run_command("books {inputs} --out out Ada.txt 'A\tB'").exit_code == 1
     expect run_command("books {inputs} --out out Ada.txt gone").exit_code == 2
     expect run_command("books {inputs} --out out Ada.txt tiles")

@@ -68,3 +68,34 @@ test "the list of new words has one on each line" {
   expect new_word_list(sample_week())
     == "# Week 3\nANESTRI\nNASTIER\nQUICKLY\nRATINES\nRETINAS\nZANIEST\n"
 }
+
+type GroupSize = Int where 1 <= it <= 42
+
+test "however large a group is, every sheet has all of its words" (size: GroupSize) {
+  var anagrams = List<Text>()
+  for b in 0..7 {
+    for c in 0..7 {
+      var letters = List.filled(7, Char('A'))
+      letters[b] = 'B'
+      letters[c] = 'C'
+      if b != c { anagrams.push(Text.from_chars(letters)) }
+    }
+  }
+
+  listed = anagrams.first_items(size).sorted()
+  list = WordList.parse(listed.join("\n"), bag)
+  schedule = Schedule { first_week: 1, weeks: 1, stems_per_week: 1 }
+  week = weeks.plan(list, stems.find(list, bag), Set(), schedule)[0]
+  all_starred = listed.map(word => "{word}*")
+
+  expect cells_after("Words", ranking_table(list, bag, 7, none)).last_items(size) == listed
+  expect cells_after("Words", booklet("Ada", week, list, draws.of_size(bag, 7))).last_items(size)
+    == all_starred
+  expect cells_after("AAAAABC", quiz("Ada", week)).size == size
+  expect cells_after("AAAAABC", answers("Ada", week)) == all_starred
+}
+
+fn cells_after(label: Str, sheet: Str) -> List<Text> {
+  rest = sheet.cut_text(label).1 else panic("the sheet has that label")
+  rest.words().map(cell => "{cell}")
+}
