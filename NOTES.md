@@ -43,3 +43,7 @@
   have no new word.
 - The same inputs always give the same sheets, and asking for more weeks doesn't change earlier ones.
 - A player who runs out of words gets fewer weeks, or an empty folder.
+- The folder that holds `--out` has to exist, and `--out` can't be `.` or a link. An empty folder is
+  replaced by a new one, so a terminal that's in it has to go into it again.
+- A run that's killed may leave a folder .partial-tree-of-NAME beside `--out`. The next run with
+  that `--out` removes it.

@@ -36,12 +36,13 @@ The input files are UTF-8 text. Case doesn't matter, and `#` starts a comment.
 | a player's, such as Ada.txt | a word that the player knows. The file's name is the player's |
 
 It exits with 1 for a mistake in a file, 2 for a wrong option or a file that can't be read, and 3 if
-it can't write its output.
+it can't write its output, or 141 if whatever was reading it has gone. The summary is printed after
+the books are saved, so they're still there if only the summary is lost.
 
 ## How far it's checked
 Proved, for every word list, tile set and team, in any run that finishes:
-- The word list has just the words on its file's lines. A player knows just the listed words in
-  their own file.
+- The word list has just the words that were read from its file. A player knows just the listed
+  words that were read from theirs. Reading them is only tested.
 - A draw count is exactly what you'd get by trying every handful from the bag once, blanks included.
   So is the number of all handfuls. The N of "1 in N" is the nearest whole number to their ratio.
 - The ranking has every group of its length once, likeliest first, with ties in alphabetical order.
@@ -59,8 +60,9 @@ Proved, for every word list, tile set and team, in any run that finishes:
 
 The proofs begin once a file's lines have been read, and end at each player's weeks, which their
 sheets are laid out from. They rely on Stet's libraries. What comes before and after is only tested:
-- Reading a line: its comment, its case, a dotted letter and a tile's count, and which lines and
-  files are refused. So is passing the options and the players' files to the proved code.
+- Reading a file: splitting it into lines and missing none, comments, invisible characters, case,
+  dotted letters and a tile's count, and which lines and files are refused. So are a player's name,
+  and passing the options and the players' files to the proved code.
 - The text of the ranking, the sheets and the summary, including that an answer sheet matches its
   quiz, and the stars, totals and chances that they show. A separate script works every row out
   again, with the order of the stems, for 300,000 words, ten players and 52 weeks. Writing those
