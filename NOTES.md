@@ -1,25 +1,28 @@
 # Notes
 
 ## Open questions about the spec
-- **Does "every listed word that its letters spell" include shorter words?** We take it to mean the
-  words that use all of the question's letters, as in an anagram quiz.
-- **What does a blank do in a draw count?** It stands for any letter. A handful has as many tiles as
-  the group has letters, and counts once if it can spell the group, however many ways it can.
-- **Which stem comes first, when one has more new words and another has likelier ones?** We add up
-  the draw counts of each stem's new words, and take the largest total.
-- **Is a tile ever more than one character, like Yoruba's GB?** We say no. Letters such as Ẹ, Ọ and
-  Ṣ work.
+- **Does `#` start a comment on a sheet that's being marked?** We say no. All that follows a
+  question is its answers, so a remark is listed as not accepted, and a word in one still scores.
+- **Should a review hide an anagram that hasn't been taught yet?** We show it and ask for it, since
+  an answer is complete. It's still taught as new later, unless it has a result by then.
 
 ## Rules that must always hold
 1. A draw count is an exact whole number, and no handful of tiles is counted twice or left out.
-2. A quiz answer has every listed word that its letters spell, and no other word.
+2. A quiz answer has every listed word that uses all of its letters, and no other word. So does a
+   review's, and no quiz asks for a group twice.
 3. Each stem teaches me at least one word that I don't know, and that no earlier stem has taught me.
 4. The most useful words come first: a likelier group ranks higher, and the next stem is the best
    one that's left.
 5. My answer sheet matches my quiz, and the quiz asks for every new word in that week's booklet.
 6. The coach's files are never overwritten, and he gets all of the books or none.
+7. A word that I missed keeps coming back until I've had it right in three later weeks. A limit
+   delays it, and never drops it. This is for the seven-letter words that can be drawn.
+8. Marking gives each of a quiz's words exactly one result, and "right" just when it's written under
+   its question.
 
 ## Other rules that a user would notice
+- A handful counts once if it can spell the group, however many ways its blanks can do that.
+- A tile is one character. Ẹ, Ọ and Ṣ work, but GB doesn't.
 - A word with a letter that the tile file doesn't name is refused. Write `Q 0` for a letter that
   only a blank can stand for. Tone marks aren't dropped, so leave them out of the lists.
 - A tile file with no `?` line has no blanks. One that names a tile twice, or has no tiles, is
@@ -35,15 +38,44 @@
   control character.
 - A group that can't be drawn, such as PIZZAZZ in the English set, is ranked last and never taught.
 - Groups with equal draw counts are ranked alphabetically. Letters such as Ẹ come after Z.
-- Of two stems that are worth the same, the one with more new words is first, and then the
-  alphabetically earlier one.
+- A stem is worth the sum of its new words' draw counts. Of two that are worth the same, the one
+  with more new words is first, and then the alphabetically earlier one.
 - A stem needn't be a word. If it spells any, the booklet shows them as a reminder, and they aren't
   counted as taught.
 - A booklet shows all of a stem's words, and stars the new ones. The quiz leaves out groups that
-  have no new word.
+  have no new word, unless they're reviews.
 - The same inputs always give the same sheets, and asking for more weeks doesn't change earlier ones.
-- A player who runs out of words gets fewer weeks, or an empty folder.
+- A week with no stems and no reviews is skipped, and later weeks keep their numbers. So a player
+  may get fewer weeks, or an empty folder. A week with only reviews gets all four sheets.
 - The folder that holds `--out` has to exist, and `--out` can't be `.` or a link. An empty folder is
   replaced by a new one, so a terminal that's in it has to go into it again.
 - A run that's killed may leave a folder .partial-tree-of-NAME beside `--out`. The next run with
   that `--out` removes it.
+
+### Marking
+- The heading is the first line such as "Week 3 quiz for Ada" or "Week 3 answers for Ada", in any
+  case. It comes before question 1. Anything else up there is ignored.
+- A question's line may be indented, and its letters may be in any order. A line with more or fewer
+  than seven letters after its number isn't a question, so it's answers to the one before.
+- A sheet with no heading, or whose questions aren't numbered 1, 2, 3 onward, is refused.
+- A word under another question isn't accepted there, even if it also scores under its own.
+- If a sheet has the same letters twice, their words get one result each, and score under either.
+- Invisible characters are dropped from both ends of an answer.
+
+### Results and reviews
+- A line of several words that begins with "week" has to be a result, with a week from 1. WEEK by
+  itself is a known word.
+- A result for an unlisted word is ignored, with a warning, and doesn't move the first week. One for
+  a listed word that can't be drawn, or hasn't seven letters, does, but brings no review.
+- A result that's repeated counts once. A miss outweighs a known word, and a right in the same week.
+- A word with any result isn't new.
+- A word is due one week after its latest miss, two weeks after it's first right in a later week,
+  and four weeks after the second time. A third ends its reviews. It stays due until it's asked, and
+  a right counts even if the word wasn't due.
+- A player starts the week after their latest result. A `--first-week` that isn't after it is
+  refused with exit 2, and so is a course whose last week's number would pass 2^63 - 1.
+- A week reviews the groups that have a due word, except those that its quiz asks for a new word.
+  With `--reviews N`, the N best ranked are kept and the others wait. Reviews never change the stems
+  or the new words.
+- In planning a week, every word on the run's earlier answer sheets counts as right in that week.
+- Only the booklet's Review table marks due words with !, so an answer sheet can be marked as it is.
