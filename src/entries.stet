@@ -6,21 +6,23 @@ pub data BadLine { number: Int, message: Text }
 
 pub data Entry { line_number: Int, text: Text }
 
-// Returns the lines that say something, in capitals. A letter such as Ẹ comes out as one character,
-// even if it was typed as a letter and a dot.
+// Returns the lines that say something, in capitals.
 pub fn read(file: Str) -> List<Entry> {
   var entries = List<Entry>()
   for index, line in lines_of(file) {
     text = unicode.trim_where(line.cut('#').0, is_unseen)
     if text.is_empty() { continue }
-    entries.push(Entry { line_number: index + 1, text: unicode.nfc(unicode.upper(text)) })
+    entries.push(Entry { line_number: index + 1, text: in_capitals(text) })
   }
 
   entries
 }
 
+// A letter such as Ẹ comes out as one character, even if it was typed as a letter and a dot.
+pub fn in_capitals(text: Str) -> Text { unicode.nfc(unicode.upper(text)) }
+
 // `lines` only knows LF and CR LF, and a comment would run on past any other line ending.
-fn lines_of(file: Str) -> List<Str> {
+pub fn lines_of(file: Str) -> List<Str> {
   file.lines().flat_map(line => unicode.split_where(line, ends_a_line))
 }
 
@@ -29,7 +31,7 @@ fn ends_a_line(c: Char) -> Bool {
 }
 
 // Joining files leaves a byte-order mark on a later line, and pasted text brings others like it.
-fn is_unseen(c: Char) -> Bool { c.is_space() or unicode.is_default_ignorable(c) }
+pub fn is_unseen(c: Char) -> Bool { c.is_space() or unicode.is_default_ignorable(c) }
 
 pub fn Entry.problem(self, message: Str) -> BadLine { BadLine { number: @line_number, message } }
 

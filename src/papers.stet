@@ -1,0 +1,68 @@
+// Reads a sheet that's handed in: a quiz with words typed in, or an answer sheet with some deleted.
+import unicode
+import ./entries { in_capitals, is_unseen }
+import ./results { WeekNumber }
+import ./stems { word_length }
+
+// A question's letters, and all that's written under it, in capitals.
+pub data Attempt { letters: List<Char>, written: List<Text> }
+
+pub data Heading { week: WeekNumber, player: Text }
+
+pub data Paper { heading: Heading, attempts: List<Attempt> }
+
+pub type BadPaper = no_heading | no_questions | out_of_order(line_number: Int, expected: Int)
+
+// A sheet has no comments, since a name may have a # in it and all that follows a question counts.
+pub fn Paper.parse(sheet: Str) -> Paper {
+  var heading: Heading? = none, attempts = List<Attempt>()
+  for index, line in entries.lines_of(sheet) {
+    capitals = in_capitals(line)
+    if parse_question(capitals) is some((digits, attempt)) {
+      expected = attempts.size + 1
+      if digits.parse_digits(10) != expected { fail BadPaper.out_of_order(index + 1, expected) }
+      attempts.push(attempt)
+    } else if edit attempts.last() is some(attempt) {
+      attempt.written.append(answers_in(capitals))
+    } else if heading is none {
+      heading = parse_heading(line)
+    }
+  }
+
+  paper = Paper { heading: heading else fail BadPaper.no_heading, attempts }
+  if paper.attempts.is_empty() { fail BadPaper.no_questions }
+  paper
+}
+
+// Reads a line such as "Week 3 quiz for Ada". The name stays as it's written.
+fn parse_heading(line: Str) -> Heading? {
+  var rest = line, opening = List<Text>()
+  for _ in 0..4 {
+    (word, after) = unicode.split_prefix_where(skip_unseen(rest), c => not c.is_space())
+    opening.push(in_capitals(word))
+    rest = after
+  }
+
+  ["WEEK", digits, "QUIZ" | "ANSWERS", "FOR"] = opening else return none
+  player = unicode.trim(rest)
+  if player.is_empty() { return none }
+  Heading { week: try results.parse_week(digits), player }
+}
+
+// Reads a line such as "1.  AEINRST  RETAINS", and returns the question's number too.
+fn parse_question(line: Str) -> (Str, Attempt)? {
+  (digits, after_digits) = unicode.split_prefix_where(skip_unseen(line), c => c is '0'..='9')
+  after_dot = try after_digits.strip_prefix(".")
+  (letters, rest) = unicode.split_prefix_where(skip_unseen(after_dot), unicode.is_letter)
+  if digits.is_empty() or letters.char_count() != word_length { return none }
+  (digits, Attempt { letters: letters.char_list(), written: answers_in(rest) })
+}
+
+fn answers_in(text: Str) -> List<Text> {
+  unicode
+    .split_where(text, c => c.is_space() or c is '_' | '*' | ',')
+    .map(answer => "{unicode.trim_where(answer, is_unseen)}")
+    .filter(answer => not answer.is_empty())
+}
+
+fn skip_unseen(text: Str) -> Str { unicode.split_prefix_where(text, is_unseen).1 }

@@ -1,0 +1,91 @@
+import ./samples { Letter, spell }
+
+const title = "Week 3 quiz for Ada\n"
+
+// Returns a line such as "AEINRST: RETAINS NASTIER" for each question.
+fn outline(questions: Str) -> List<Text> {
+  Paper.parse(title + questions).attempts.map(attempt => {
+    "{Text.from_chars(attempt.letters)}: {attempt.written.join(" ")}"
+  })
+}
+
+test "a question's answers run on to the next question" {
+  sheet = """
+    ===================
+    Score a point for each word, out of 4.
+
+     1.  AEINRST  retains_____  Nastier,nastier*  ____________
+
+                  __stearin___
+     2.  BILLOWY  ____________
+    3.toenail_elation # or toenail
+    """
+  expect outline(sheet)
+    == ["AEINRST: RETAINS NASTIER NASTIER STEARIN", "BILLOWY: ", "TOENAIL: ELATION # OR TOENAIL"]
+}
+
+test "a line is only a question if it begins with a number, a dot and seven letters" {
+  line = each("2. TISANE", "2. RETAINER", "2 ELATION", ". ELATION", "X 2. ELATION", "2. ELATI0N")
+  expect outline("1. AEINRST\n{line}") == ["AEINRST: {line}"]
+}
+
+test "a dotted letter is one letter, however it was typed" {
+  expect outline("1. aajlore\u{323} e\u{323}jalaro") == ["AAJLORẸ: ẸJALARO"]
+}
+
+test "the heading gives the week, and the name as it's written" {
+  name = each("Ada", "Mr.  Okon", "Ada #2", "o\u{323}la", "A_for_*", "Ada\u{2764}\u{fe0f}")
+  opening =
+    each("Week 12 quiz for", "\u{feff}WEEK 12 Answers FOR", "Dear coach,\n week 12 quiz for")
+  expect Paper.parse("{opening} {name} \r\nWeek 4 quiz for Bola\n1. AEINRST").heading
+    == Heading { week: 12, player: name }
+}
+
+test "a sheet needs a heading above its questions" {
+  line = each(
+    "",
+    "Week 3 quiz for ",
+    "Week 0 quiz for Ada",
+    "Week -1 quiz for Ada",
+    "Week 9223372036854775808 quiz for Ada",
+    "Week 3 booklet for Ada",
+  )
+  expect Paper.parse("{line}\n1. AEINRST\n{title}") fails :no_heading
+}
+
+test "the questions have to be numbered 1, 2, 3 onward" {
+  expect outline("RETAINS") fails :no_questions
+  expect outline("2. AEINRST") fails :out_of_order(2, 1)
+  number = each("0", "1", "3", "99999999999999999999")
+  expect outline("1. AEINRST\n{number}. AEILNOT") fails :out_of_order(3, 2)
+}
+
+const gaps: List<Text> = [
+  " ",
+  "\t",
+  "___",
+  "*",
+  ", ",
+  "\n",
+  "\r",
+  "\r\n  ",
+  "\u{2028}",
+  "\u{a0}",
+  "\u{200b} \u{feff}",
+]
+
+type Gap = Int where 0 <= it < gaps.size
+type Answer = List<Letter> where it.size > 0
+
+test "whatever is typed under a question is read back under it" (
+  typed: List<([Letter; 7], List<(Gap, Answer)>)>,
+) {
+  var sheet = "1. AAAAAAA", expected: List<Text> = ["AAAAAAA: "]
+  for at, (letters, answers) in typed {
+    sheet.add("\n {at + 2}.  {spell(letters)}")
+    for (gap, answer) in answers { sheet.add(gaps[gap] + spell(answer).lower_ascii()) }
+    expected.push("{spell(letters)}: {answers.map(((_, answer)) => spell(answer)).join(" ")}")
+  }
+
+  expect outline(sheet) == expected
+}
