@@ -6,6 +6,8 @@ import system
 import unicode
 import ./books { Book }
 import ./entries { BadLine }
+import ./marking
+import ./papers { Paper }
 import ./players { Player }
 import ./sheets
 import ./tiles { TileSet }
@@ -23,6 +25,8 @@ type Command =
   | rank(Rank)  // print the groups of anagrams, likeliest first
   // write weekly sheets from each player's file of known words
   | books(players: PlayerFiles, Books)
+  // mark a filled-in quiz, and print results to add to the player's file
+  | mark(sheet: cli.File)
 
 data Rank {
   length: Positive = 7,  // rank the groups that have N letters
@@ -104,6 +108,16 @@ fn read_team(files: [cli.File], list: WordList) -> List<Player> {
   team
 }
 
+fn read_paper(file: cli.File) -> Paper {
+  Paper.parse(read_text(file)) catch papers.BadPaper(problem) {
+    fail Failure.bad_contents(match problem {
+      :no_heading => "{file.text()}: there's no heading, such as Week 1 quiz for Ada"
+      :no_questions => "{file.text()}: there are no questions"
+      :out_of_order(line, expected) => "{file.text()}:{line}: expected question {expected}"
+    })
+  }
+}
+
 // The folder appears whole or not at all, so a quiz is never left beside another run's answers.
 fn save_books(out: cli.File, team_books: [Book]) {
   options = system.TreeOptions {
@@ -137,6 +151,11 @@ fn write_books(player_files: [cli.File], options: Books, list: WordList, bag: Ti
   print(team_books.map(book => "{book.summary}\n").join(""))
 }
 
+fn print_marks(sheet: cli.File, list: WordList) {
+  paper = read_paper(sheet)
+  print(marking.mark(paper, list).report(paper.heading))
+}
+
 fn print(text: Str) {
   io.with_stdout(add => add(text)) catch e {
     fail Failure.write_failed("the output is incomplete: {e.text()}")
@@ -149,6 +168,7 @@ fn run(options: Options) {
   match options.command {
     :rank(rank) => print(sheets.ranking_table(list, bag, rank.length, rank.top))
     :books(player_files, wanted) => write_books(player_files, wanted, list, bag)
+    :mark(sheet) => print_marks(sheet, list)
   }
 }
 

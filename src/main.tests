@@ -252,3 +252,89 @@ test "a reader that goes away ends the tool with 141" with scenarios {
     expect process.wait_for_exit(1m) == 141
   })
 }
+
+const club_words = """
+  BILLOWY\nELATION\nNASTIER\nOUTLINE\nPIZZAZZ\nQUICKLY\nRETAIN
+  RETAINS\nRETINAS\nSTAINER\nSTEARIN\nTOENAIL\nTRAINED\nZANIEST
+
+  """
+
+fn with_club(scene: fn()) {
+  with_tool(() => {
+    write_file("words", club_words)
+    scene()
+  })
+}
+
+test "mark reads a quiz with the player's words typed in" with scenarios {
+  with_club(() => {
+    write_file(
+      "quiz.txt",
+      """
+        Week 3 quiz for Ada
+        ===================
+        Write every word that uses all seven letters. There's a space for each.
+
+        1.  AEINRST  retains_____  Nastier, nastier  ____________  TOENAIL
+                     __stearin___
+        2.  BILLOWY  ____________
+        3.  AEILNOT  ELATION  ELATOIN
+
+        """,
+    )
+    expect run_command("mark {inputs} quiz.txt") == CommandResult {
+      stdout: """
+        # Week 3 for Ada: 4 of 8
+        # Not accepted: ELATOIN TOENAIL
+        week 3 missed BILLOWY
+        week 3 right ELATION
+        week 3 right NASTIER
+        week 3 right RETAINS
+        week 3 missed RETINAS
+        week 3 missed STAINER
+        week 3 right STEARIN
+        week 3 missed TOENAIL
+
+        """,
+    }
+  })
+}
+
+test "mark reads an answer sheet with the missed words deleted" with scenarios {
+  with_tool(() => {
+    expect run_command("books {inputs} --out out --stems 1 Ada.txt").exit_code == 0
+    write_file("sheet", contents("out/Ada/week-01-answers.txt").replace("NASTIER", ""))
+    expect run_command("mark {inputs} sheet").stdout == """
+      # Week 1 for Ada: 3 of 4
+      week 1 missed NASTIER
+      week 1 right RETAINS
+      week 1 right SATINET
+      week 1 right ZANIEST
+
+      """
+  })
+}
+
+test "mark refuses a sheet with no heading, no questions or a question left out" with scenarios {
+  with_club(() => {
+    write_file(
+      "answers.txt",
+      """
+        Week 3 answers for Ada
+        ======================
+        Score a point for each word, out of 4. A star marks this week's new words.
+
+        1.  AEINSTZ  ZANIEST*
+        3.  AEILNOT  ELATION*  TOENAIL*
+
+        """,
+    )
+    write_file("empty", "Week 3 quiz for Ada\n")
+    expect run_command("mark {inputs} answers.txt")
+      == refusal(1, "answers.txt:6: expected question 2")
+    expect run_command("mark {inputs} empty") == refusal(1, "empty: there are no questions")
+    expect run_command("mark {inputs} Ada.txt")
+      == refusal(1, "Ada.txt: there's no heading, such as Week 1 quiz for Ada")
+    expect run_command("mark {inputs} gone") == refusal(2, "gone: no such file or folder")
+  })
+}
