@@ -338,3 +338,19 @@ test "mark refuses a sheet with no heading, no questions or a question left out"
     expect run_command("mark {inputs} gone") == refusal(2, "gone: no such file or folder")
   })
 }
+
+test "the coach hears of a malformed result, and of one for an unlisted word" with scenarios {
+  with_tool(() => {
+    write_file("Ada.txt", "week 1 wrong RETAINS\n")
+    expect run_command("books {inputs} --out out Ada.txt") == refusal(
+      1,
+      "Ada.txt:1: expected a result such as week 1 right RETAINS, or week 2 missed RETAINS",
+    )
+
+    write_file("Ada.txt", "{word_file}week 1 missed RETIANS\n")
+    expect run_command("books {inputs} --out out Ada.txt") == CommandResult {
+      stdout: "Ada: no seven-letter words to learn\n",
+      stderr: "tileword: Ada.txt:10: ignoring RETIANS, which isn't in the word list\n",
+    }
+  })
+}

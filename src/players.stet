@@ -1,26 +1,56 @@
-// A player's name, and the words that they already know.
+// A player's name, the words that they already know, and their results.
 import ./entries { Entry }
+import ./results { Result }
 import ./words { WordList }
 
-// `unlisted` has the lines of the player's file whose words aren't in the word list.
-pub data Player { name: Text, known: Set<Text>, unlisted: List<Entry> }
+// `known` has the words that aren't new to the player, so it includes any that have a result.
+// `unlisted` has the words in the player's file that aren't in the word list.
+pub data Player { name: Text, known: Set<Text>, results: List<Result>, unlisted: List<Entry> }
+
+spec fn is_about(entry: Entry, word: Text) -> Bool {
+  if Result.parse(entry.text) is some(marked) { marked.word == word } else { entry.text == word }
+}
 
 pub fn Player.parse(file_name: Str, file: Str, list: WordList) -> Player {
   // The player knows the listed words that are in their file, and no others.
   claim if succeeds {
     every word: Text {
       result.known.has(word)
-        == (list.words.has(word) and any entry in entries.read(file) { entry.text == word })
+        == (list.words.has(word) and any entry in entries.read(file) { is_about(entry, word) })
     }
   }
 
-  var player = Player { name: name_from(file_name), known: Set(), unlisted: [] }
+  // They have the file's results for listed words, and no others.
+  claim if succeeds {
+    every marked: Result {
+      result.results.has(marked)
+        == (list.words.has(marked.word)
+          and any entry in entries.read(file) { Result.parse(entry.text) == marked })
+    }
+  }
+
+  var player = Player { name: name_from(file_name), known: Set(), results: [], unlisted: [] }
   for entry in entries.read(file) {
-    word = entry.word()
-    if list.words.has(word) { player.known.add(word) } else { player.unlisted.push(entry) }
+    parsed = Result.parse(entry.text)
+    word = if parsed is some(marked) { marked.word[..] } else { plain_word(entry) }
+    if not list.words.has(word) {
+      player.unlisted.push(Entry { line_number: entry.line_number, text: word })
+      continue
+    }
+
+    player.known.add(word)
+    if parsed is some(marked) { player.results.push(marked) }
   }
 
   player
+}
+
+fn plain_word(entry: Entry) -> Str {
+  if results.looks_like_one(entry.text) {
+    fail entry.problem("expected a result such as week 1 right RETAINS, or week 2 missed RETAINS")
+  }
+
+  entry.word()
 }
 
 // Drops the extension, unless that would leave nothing that can name a folder.
