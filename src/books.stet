@@ -9,6 +9,8 @@ import ./tiles { TileSet }
 import ./weeks { Schedule, Week }
 import ./words { WordList }
 
+pub data Enrollment { player: Player, schedule: Schedule }
+
 pub data Sheet { file_name: Text, text: Text }
 
 // One player's folder. `summary` tells the coach what's in it. `course` is the weeks that the
@@ -16,12 +18,12 @@ pub data Sheet { file_name: Text, text: Text }
 pub data Book { player: Text, course: ProofOnly<List<Week>>, sheets: List<Sheet>, summary: Text }
 
 // Returns a book for each player, in the same order.
-pub fn for_team(team: [Player], list: WordList, bag: TileSet, schedule: Schedule) -> List<Book> {
+pub fn for_team(team: [Enrollment], list: WordList, bag: TileSet) -> List<Book> {
   claim result.size == team.size
   claim if stems.find(list, bag) returns all_stems {
     stems.are_all(all_stems, list, bag) and every at, book in result {
-      book.player == team[at].name
-        and weeks.is_course(book.course, list, all_stems, team[at].known, schedule)
+      book.player == team[at].player.name
+        and weeks.is_course(book.course, list, all_stems, team[at].player.known, team[at].schedule)
     }
   }
 
@@ -36,11 +38,11 @@ pub fn for_team(team: [Player], list: WordList, bag: TileSet, schedule: Schedule
   all_stems = stems.find(list, bag)
   all_handfuls = draws.of_size(bag, stems.word_length)
   var books = List<Book>()
-  for position, player in team {
+  for position, enrollment in team {
     invariant books.size == position
     invariant every at, book in books {
-      book.player == team[at].name
-        and weeks.is_course(book.course, list, all_stems, team[at].known, schedule)
+      book.player == team[at].player.name
+        and weeks.is_course(book.course, list, all_stems, team[at].player.known, team[at].schedule)
     }
 
     invariant every book in books {
@@ -49,6 +51,7 @@ pub fn for_team(team: [Player], list: WordList, bag: TileSet, schedule: Schedule
       }
     }
 
+    Enrollment { player, schedule } = enrollment
     planned = weeks.plan(list, all_stems, player.known, schedule)
     books.push(Book {
       player: player.name,

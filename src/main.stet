@@ -4,7 +4,7 @@ import file_trees
 import io
 import system
 import unicode
-import ./books { Book }
+import ./books { Book, Enrollment }
 import ./entries { BadLine }
 import ./marking
 import ./papers { Paper }
@@ -23,7 +23,7 @@ data Options {
 
 type Command =
   | rank(Rank)  // print the groups of anagrams, likeliest first
-  // write weekly sheets from each player's file of known words
+  // write weekly sheets from each player's file of known words and results
   | books(players: PlayerFiles, Books)
   // mark a filled-in quiz, and print results to add to the player's file
   | mark(sheet: cli.File)
@@ -34,11 +34,11 @@ data Rank {
 }
 
 data Books {
-  out: cli.File,             // the folder to create
-  weeks: Positive = 4,       // write N weeks
-  stems: Positive = 3,       // teach N stems each week
-  first_week: Positive = 1,  // number the weeks from N
-} where weeks - 1 <= Int.max_value() - first_week, "the last week's number is too large"
+  out: cli.File,          // the folder to create
+  weeks: Positive = 4,    // write N weeks
+  stems: Positive = 3,    // teach N stems each week
+  first_week: Positive?,  // number the weeks from N, and not from after each player's results
+} where weeks - 1 <= Int.max_value() - (first_week else 1), "the last week's number is too large"
 
 type PlayerFiles = List<cli.File> where it.size > 0
 
@@ -50,7 +50,7 @@ Rank is cli.Cli
 Books is cli.Cli { out as "--out FOLDER" }
 
 // The ways that a run can fail. Each holds the message for the user.
-type Failure = bad_contents(Text) | read_failed(Text) | write_failed(Text)
+type Failure = bad_contents(Text) | bad_option(Text) | read_failed(Text) | write_failed(Text)
 
 fn read_text(file: cli.File) -> Text {
   io.read_text(file.path()) catch e { fail Failure.read_failed("{e.unquoted()}") }
@@ -139,14 +139,23 @@ fn save_books(out: cli.File, team_books: [Book]) {
   }
 }
 
-fn write_books(player_files: [cli.File], options: Books, list: WordList, bag: TileSet) {
-  schedule = Schedule {
-    first_week: options.first_week,
-    weeks: options.weeks,
-    stems_per_week: options.stems,
+fn enroll(take player: Player, options: Books) -> Enrollment {
+  first_week = weeks.start(options.first_week, options.weeks, player.results) catch problem {
+    fail Failure.bad_option(match problem {
+      :not_after(week) =>
+        "--first-week has to be after week {week}, when {player.name} has a result"
+      :too_large => "the last week's number is too large for {player.name}"
+    })
   }
 
-  team_books = books.for_team(read_team(player_files, list), list, bag, schedule)
+  schedule = Schedule { first_week, weeks: options.weeks, stems_per_week: options.stems }
+  Enrollment { player, schedule }
+}
+
+fn write_books(player_files: [cli.File], options: Books, list: WordList, bag: TileSet) {
+  var team = List<Enrollment>()
+  for player in take read_team(player_files, list) { team.push(enroll(player, options)) }
+  team_books = books.for_team(team, list, bag)
   save_books(options.out, team_books)
   print(team_books.map(book => "{book.summary}\n").join(""))
 }
@@ -192,7 +201,7 @@ fn main() -> u8 {
   run(options) catch failure {
     return match failure {
       :bad_contents(message) => report(1, message)
-      :read_failed(message) => report(2, message)
+      :bad_option(message) | :read_failed(message) => report(2, message)
       :write_failed(message) => report(3, message)
     }
   }

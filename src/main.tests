@@ -354,3 +354,31 @@ test "the coach hears of a malformed result, and of one for an unlisted word" wi
     }
   })
 }
+
+test "each player starts the week after their latest result for a listed word" with scenarios {
+  with_tool(() => {
+    write_file(
+      "Ada.txt",
+      "week 2 right RETAINS\nweek 6 right TEA\nweek 1 right EAT\nweek 9 right AET",
+    )
+    expect run_command("books {inputs} --out out --weeks 1 Ada.txt Bola.txt").exit_code == 0
+    expect contents("out/Ada/week-07-quiz.txt").starts_with("Week 7 quiz for Ada\n")
+    expect contents("out/Bola/week-01-quiz.txt").starts_with("Week 1 quiz for Bola\n")
+
+    expect run_command("books {inputs} --out next --first-week 6 Bola.txt Ada.txt").exit_code == 2
+    expect read_file("next/Bola/week-06-quiz.txt") is none
+    expect run_command("books {inputs} --out next --first-week 7 Bola.txt Ada.txt").exit_code == 0
+    expect contents("next/Bola/week-07-quiz.txt").starts_with("Week 7 quiz for Bola\n")
+  })
+}
+
+test "a player is named if their weeks can't follow their results" with scenarios {
+  with_tool(() => {
+    write_file("Ada.txt", "week 9223372036854775806 right TEA")
+    expect run_command("books {inputs} --out out --first-week 5 Ada.txt")
+      == refusal(2, "--first-week has to be after week 9223372036854775806, when Ada has a result")
+    expect run_command("books {inputs} --out out --weeks 2 Ada.txt")
+      == refusal(2, "the last week's number is too large for Ada")
+    expect run_command("books {inputs} --out out --weeks 1 Ada.txt").exit_code == 0
+  })
+}

@@ -1,6 +1,7 @@
 // Divides a player's lessons into weeks, each with its quiz.
 import ./lessons { Lesson }
 import ./quiz { Question }
+import ./results { Result }
 import ./stems { Stem }
 import ./words { WordList }
 
@@ -8,6 +9,37 @@ pub type Positive = Int where it >= 1
 
 pub data Schedule { first_week: Positive, weeks: Positive, stems_per_week: Positive }
   where weeks - 1 <= Int.max_value() - first_week, "the last week's number is too large"
+
+pub type BadStart = not_after(latest_result: Int) | too_large
+
+// Returns the first of a player's weeks: the one that's wanted, or the one after their results.
+pub fn start(wanted: Positive?, weeks: Positive, marked: [Result]) -> Positive {
+  claim if succeeds {
+    every earlier in marked { earlier.week < result }
+  }
+
+  claim if succeeds {
+    if wanted is some(week) {
+      result == week
+    } else {
+      result == 1 or any earlier in marked { earlier.week == result - 1 }
+    }
+  }
+
+  // It's only refused if a result isn't before it, or the weeks can't be numbered.
+  claim fails
+    == if wanted is some(week) {
+      week + weeks - 1 > Int.max_value() or any earlier in marked { earlier.week >= week }
+    } else {
+      any earlier in marked { earlier.week + weeks > Int.max_value() }
+    }
+
+  latest: Int = marked.map(earlier => earlier.week).max() else 0
+  week_before = if wanted is some(week) { week - 1 } else { latest }
+  if week_before < latest { fail BadStart.not_after(latest) }
+  if weeks > Int.max_value() - week_before { fail BadStart.too_large }
+  week_before + 1
+}
 
 pub data Week { number: Int, lessons: List<Lesson>, questions: List<Question> }
 
