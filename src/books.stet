@@ -3,6 +3,7 @@ import big { Nat }
 import ./draws
 import ./lessons
 import ./players { Player }
+import ./ranking
 import ./sheets
 import ./stems { Stem }
 import ./tiles { TileSet }
@@ -20,7 +21,7 @@ pub data Book { player: Text, course: ProofOnly<List<Week>>, sheets: List<Sheet>
 // Returns a book for each player, in the same order.
 pub fn for_team(team: [Enrollment], list: WordList, bag: TileSet) -> List<Book> {
   claim result.size == team.size
-  claim if stems.find(list, bag) returns all_stems {
+  claim if ranking.rank(list, bag, 7) returns ranked and stems.find(ranked) returns all_stems {
     stems.are_all(all_stems, list, bag) and every at, book in result {
       book.player == team[at].player.name
         and weeks.is_course(book.course, list, all_stems, team[at].player.known, team[at].schedule)
@@ -35,7 +36,8 @@ pub fn for_team(team: [Enrollment], list: WordList, bag: TileSet) -> List<Book> 
     }
   }
 
-  all_stems = stems.find(list, bag)
+  ranked = ranking.rank(list, bag, stems.word_length)
+  all_stems = stems.find(ranked)
   all_handfuls = draws.of_size(bag, stems.word_length)
   var books = List<Book>()
   for position, enrollment in team {

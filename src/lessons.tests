@@ -1,5 +1,6 @@
 import random
 import ./draws
+import ./ranking
 import ./samples { Letter, english_tiles, spell }
 import ./stems as stem_finder
 import ./tiles { TileSet }
@@ -8,7 +9,7 @@ import ./words { WordList }
 // Returns a line such as "AEINST: NASTIER RETAINS" for each lesson.
 fn outline(tile_file: Str, listed: [Text], known: [Text], limit: Size) -> List<Text> {
   bag = TileSet.parse(tile_file)
-  found = stem_finder.find(WordList.parse(listed.join("\n"), bag), bag)
+  found = stem_finder.find(ranking.rank(WordList.parse(listed.join("\n"), bag), bag, 7))
   plan(found, Set.of(known), limit).map(lesson => {
     "{Text.from_chars(lesson.stem.letters)}: {lesson.new_words.sorted().join(" ")}"
   })

@@ -20,21 +20,23 @@ pub spec fn ranks_above(a: Group, b: Group) -> Bool {
     or (a.draws.value() == b.draws.value() and a.letters < b.letters)
 }
 
+// The groups are exact, and in order. No word is left out, and no group is given twice.
+pub spec fn is_ranking(groups: [Group], list: WordList, bag: TileSet, length: Int) -> Bool {
+  (every group in groups { group.letters.size == length and is_exact(group, list, bag) })
+    and (every j in 0..groups.size {
+      every i in 0..j { ranks_above(groups[i], groups[j]) }
+    })
+    and (every word in list.words {
+      if word.char_list().size == length {
+        any group in groups { group.words.has(word) }
+      }
+    })
+    and groups.all_distinct(group => group.letters)
+}
+
 // Returns the groups of one length, likeliest first. Those that can't be drawn come last.
 pub fn rank(list: WordList, bag: TileSet, length: Int) -> List<Group> {
-  claim every group in result { group.letters.size == length and is_exact(group, list, bag) }
-  claim every j in 0..result.size {
-    every i in 0..j { ranks_above(result[i], result[j]) }
-  }
-
-  // No word is left out, and no group is given twice.
-  claim every word in list.words {
-    if word.char_list().size == length {
-      any group in result { group.words.has(word) }
-    }
-  }
-
-  claim result.all_distinct(group => group.letters)
+  claim is_ranking(result, list, bag, length)
 
   var groups = list.alphagrams(length).map(letters => {
     Group { letters, words: list.anagrams(letters), draws: draws.spelling(bag, letters) }

@@ -12,7 +12,12 @@ fn word_list() -> WordList {
 fn sample_week() -> Week {
   list = word_list()
   schedule = Schedule { first_week: 3, weeks: 1, stems_per_week: 2 }
-  weeks.plan(list, stems.find(list, bag), Set.of<Text>(["RETAINS", "SATINET"]), schedule)[0]
+  weeks.plan(
+    list,
+    stems.find(ranking.rank(list, bag, 7)),
+    Set.of<Text>(["RETAINS", "SATINET"]),
+    schedule,
+  )[0]
 }
 
 test "a booklet shows all of a stem's words, and stars the new ones" {
@@ -85,7 +90,7 @@ test "however large a group is, every sheet has all of its words" (size: GroupSi
   listed = anagrams.first_items(size).sorted()
   list = WordList.parse(listed.join("\n"), bag)
   schedule = Schedule { first_week: 1, weeks: 1, stems_per_week: 1 }
-  week = weeks.plan(list, stems.find(list, bag), Set(), schedule)[0]
+  week = weeks.plan(list, stems.find(ranking.rank(list, bag, 7)), Set(), schedule)[0]
   all_starred = listed.map(word => "{word}*")
 
   expect cells_after("Words", ranking_table(list, bag, 7, none)).last_items(size) == listed

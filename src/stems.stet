@@ -62,18 +62,19 @@ pub spec fn are_all(stems: [Stem], list: WordList, bag: TileSet) -> Bool {
     }
 }
 
-// Returns every stem of a group that can be drawn, in alphabetical order.
-pub fn find(list: WordList, bag: TileSet) -> List<Stem> {
-  claim are_all(result, list, bag)
-
-  // A booklet gives a group the same rank as the ranking does.
-  claim if ranking.rank(list, bag, 7) returns ranked {
-    every stem in result {
-      every extension in stem.extensions { ranked.get(extension.rank - 1) == extension.group.value }
-    }
+// Returns every stem of a group that can be drawn, in alphabetical order. `groups` is the ranking
+// of the seven-letter groups.
+pub fn find(groups: [Group]) -> List<Stem> {
+  proved require every group in groups { group.letters.size == 7 and group.letters.is_sorted() }
+  claim every list: WordList, bag: TileSet {
+    if ranking.is_ranking(groups, list, bag, 7) { are_all(result, list, bag) }
   }
 
-  groups = ranking.rank(list, bag, word_length)
+  // A booklet gives a group the same rank as the ranking does.
+  claim every stem in result {
+    every extension in stem.extensions { groups.get(extension.rank - 1) == extension.group.value }
+  }
+
   by_letters = file_under_stems(groups)
   var stems = by_letters.map((letters, extensions) => Stem { letters, extensions })
   prove stems.all_distinct(stem => stem.letters)
@@ -81,7 +82,14 @@ pub fn find(list: WordList, bag: TileSet) -> List<Stem> {
   stems.sort_with((a, b) => a.letters < b.letters)
   prove every stem in stems { is_filed(stem.letters, stem.extensions, groups) }
 
-  proof filed_groups_cover(stems, by_letters, groups, list, bag)
+  prove every list: WordList, bag: TileSet {
+    if ranking.is_ranking(groups, list, bag, 7) { are_all(stems, list, bag) }
+  } by {
+    if ranking.is_ranking(groups, list, bag, 7) {
+      filed_groups_cover(stems, by_letters, groups, list, bag)
+    }
+  }
+
   stems
 }
 

@@ -2,7 +2,7 @@ import ./samples { english_tiles }
 
 fn stems_of(file: Str) -> List<Stem> {
   bag = TileSet.parse(english_tiles)
-  find(WordList.parse(file, bag), bag)
+  find(ranking.rank(WordList.parse(file, bag), bag, 7))
 }
 
 test "a stem has every group that one more tile makes, likeliest first" {

@@ -1,3 +1,4 @@
+import ./ranking
 import ./samples { english_tiles }
 import ./stems as stem_finder
 import ./tiles { TileSet }
@@ -6,7 +7,8 @@ import ./tiles { TileSet }
 fn outline(schedule: Schedule) -> List<Text> {
   bag = TileSet.parse(english_tiles)
   list = WordList.parse("RETAINS\nNASTIER\nZANIEST\nQUICKLY\nJOURNAL", bag)
-  plan(list, stem_finder.find(list, bag), Set.of<Text>(["RETAINS"]), schedule).map(week => {
+  ranked = ranking.rank(list, bag, 7)
+  plan(list, stem_finder.find(ranked), Set.of<Text>(["RETAINS"]), schedule).map(week => {
     answers = week.questions.flat_map(question => question.answers).sorted()
     "{week.number}: {week.new_words().join(" ")} / {answers.join(" ")}"
   })
