@@ -3,7 +3,8 @@ import big { Nat }
 import ./draws
 import ./lessons
 import ./players { Player }
-import ./ranking
+import ./ranking { Group }
+import ./reviews { Backlog }
 import ./sheets
 import ./stems { Stem }
 import ./tiles { TileSet }
@@ -24,7 +25,15 @@ pub fn for_team(team: [Enrollment], list: WordList, bag: TileSet) -> List<Book> 
   claim if ranking.rank(list, bag, 7) returns ranked and stems.find(ranked) returns all_stems {
     stems.are_all(all_stems, list, bag) and every at, book in result {
       book.player == team[at].player.name
-        and weeks.is_course(book.course, list, all_stems, team[at].player.known, team[at].schedule)
+        and weeks.is_course(
+          book.course,
+          list,
+          all_stems,
+          team[at].player.known,
+          ranked,
+          team[at].player.results,
+          team[at].schedule,
+        )
     }
   }
 
@@ -44,7 +53,15 @@ pub fn for_team(team: [Enrollment], list: WordList, bag: TileSet) -> List<Book> 
     invariant books.size == position
     invariant every at, book in books {
       book.player == team[at].player.name
-        and weeks.is_course(book.course, list, all_stems, team[at].player.known, team[at].schedule)
+        and weeks.is_course(
+          book.course,
+          list,
+          all_stems,
+          team[at].player.known,
+          ranked,
+          team[at].player.results,
+          team[at].schedule,
+        )
     }
 
     invariant every book in books {
@@ -54,12 +71,13 @@ pub fn for_team(team: [Enrollment], list: WordList, bag: TileSet) -> List<Book> 
     }
 
     Enrollment { player, schedule } = enrollment
-    planned = weeks.plan(list, all_stems, player.known, schedule)
+    backlog = Backlog.new(ranked, player.results)
+    planned = weeks.plan(list, all_stems, player.known, backlog, schedule)
     books.push(Book {
       player: player.name,
       course: proof_only(planned),
       sheets: lay_out(player.name, planned, list, all_handfuls),
-      summary: summary(player.name, planned, schedule),
+      summary: summary(player.name, planned, backlog, schedule),
     })
   }
 
@@ -70,6 +88,7 @@ pub fn for_team(team: [Enrollment], list: WordList, bag: TileSet) -> List<Book> 
 // ends early while there's a word to learn.
 pub proof fn no_player_is_short_changed(
   course: [Week],
+  ranked: [Group],
   all_stems: [Stem],
   player: Player,
   list: WordList,
@@ -77,7 +96,7 @@ pub proof fn no_player_is_short_changed(
   schedule: Schedule,
 ) {
   require stems.are_all(all_stems, list, bag)
-  require weeks.is_course(course, list, all_stems, player.known, schedule)
+  require weeks.is_course(course, list, all_stems, player.known, ranked, player.results, schedule)
 
   spec taught = weeks.lessons_in(course)
   claim every lesson in taught { stems.is_stem(lesson.stem, list, bag) }
@@ -95,6 +114,7 @@ pub proof fn no_player_is_short_changed(
 fn lay_out(player: Str, planned: [Week], list: WordList, all_handfuls: Nat) -> List<Sheet> {
   var pages = List<Sheet>()
   for week in planned {
+    if week.is_skipped() { continue }
     pages.push(sheet(week, "booklet", sheets.booklet(player, week, list, all_handfuls)))
     pages.push(sheet(week, "quiz", sheets.quiz(player, week)))
     pages.push(sheet(week, "answers", sheets.answers(player, week)))
@@ -108,13 +128,25 @@ fn sheet(week: Week, kind: Str, take text: Text) -> Sheet {
   Sheet { file_name: "week-{week.number.zero_pad(2)}-{kind}.txt", text }
 }
 
-fn summary(player: Str, planned: [Week], schedule: Schedule) -> Text {
-  last = planned.last() else return "{player}: no seven-letter words to learn"
+fn summary(player: Str, planned: [Week], backlog: Backlog, schedule: Schedule) -> Text {
+  written = planned.count(week => not week.is_skipped())
+  if written == 0 {
+    next = backlog.next_review() else return "{player}: no seven-letter words to learn"
+    return "{player}: nothing to review until week {next}"
+  }
+
+  stem_count = planned.sum(week => week.lessons.size)
   counts: List<Text> = [
-    planned.size.with_noun("week", "weeks"),
-    planned.sum(week => week.lessons.size).with_noun("stem", "stems"),
+    written.with_noun("week", "weeks"),
+    stem_count.with_noun("stem", "stems"),
     planned.sum(week => week.new_words().size).with_noun("new word", "new words"),
   ]
-  ran_out = planned.size < schedule.weeks or last.lessons.size < schedule.stems_per_week
-  "{player}: {counts.join(", ")}{if ran_out { " (all that are left to learn)" } else { "" }}"
+  var text = "{player}: {counts.join(", ")}"
+  if stem_count < i128(schedule.weeks) * schedule.stems_per_week {
+    text.add(" (all that are left to learn)")
+  }
+
+  review_count = planned.sum(week => week.reviews.size)
+  if review_count > 0 { text.add(", {review_count.with_noun("review", "reviews")}") }
+  text
 }

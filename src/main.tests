@@ -382,3 +382,62 @@ test "a player is named if their weeks can't follow their results" with scenario
     expect run_command("books {inputs} --out out --weeks 1 Ada.txt").exit_code == 0
   })
 }
+
+test "reviews go on after the stems run out, and skipped weeks keep their numbers" with scenarios {
+  with_club(() => {
+    write_file(
+      "Chidi.txt",
+      club_words + """
+        week 4 missed TOENAIL\nweek 4 missed PIZZAZZ
+        week 1 missed QUICKLY\nweek 2 right QUICKLY\nweek 2 right QUICKLY\nweek 4 right QUICKLY
+        """,
+    )
+    write_file(
+      "Dayo.txt",
+      club_words + """
+        week 1 missed ZANIEST\nweek 2 right ZANIEST\nweek 4 right ZANIEST\nweek 8 right ZANIEST
+        week 9 missed ZANIETS
+        """,
+    )
+    count = each(20, 9_000_000_000_000_000_000)
+    expect run_command("books {inputs} --weeks {count} --out out Chidi.txt Dayo.txt")
+      == CommandResult {
+        stdout: "Chidi: 4 weeks, 0 stems, 0 new words (all that are left to learn), 4 reviews\n"
+          + "Dayo: no seven-letter words to learn\n",
+        stderr: "tileword: Dayo.txt:19: ignoring ZANIETS, which isn't in the word list\n",
+      }
+
+    for week in 1..25 {
+      for kind in ["booklet", "quiz", "answers", "new-words"] {
+        expect (read_file("out/Chidi/week-{week.zero_pad(2)}-{kind}.txt") is not none)
+          == (week is 5 | 7 | 8 | 11)
+      }
+    }
+
+    expect contents("out/Chidi/week-05-new-words.txt") == "# Week 5\n"
+    expect run_command("mark {inputs} out/Chidi/week-11-quiz.txt").stdout
+      == "# Week 11 for Chidi: 0 of 2\nweek 11 missed ELATION\nweek 11 missed TOENAIL\n"
+  })
+}
+
+test "the coach hears when the next review is, if there's no week to write" with scenarios {
+  with_club(() => {
+    write_file(
+      "Efe.txt",
+      "{club_words}Week 5 RIGHT trained\nweek 2 missed TRAINED\nweek 3 right TRAINED\n",
+    )
+    expect run_command("books {inputs} --weeks 2 --out out Efe.txt")
+      == CommandResult { stdout: "Efe: nothing to review until week 9\n" }
+    expect run_command("books {inputs} --first-week 5 --out again Efe.txt")
+      == refusal(2, "--first-week has to be after week 5, when Efe has a result")
+    expect run_command("books {inputs} --out longer Efe.txt").stdout
+      == "Efe: 1 week, 0 stems, 0 new words (all that are left to learn), 1 review\n"
+
+    write_file(
+      "Efe.txt",
+      "{club_words}week 1 missed TRAINED\nweek 9223372036854775806 right TRAINED",
+    )
+    expect run_command("books {inputs} --weeks 1 --out last Efe.txt").stdout
+      == "Efe: nothing to review until week 9223372036854775808\n"
+  })
+}

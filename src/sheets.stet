@@ -4,6 +4,7 @@ import unicode
 import ./draws
 import ./lessons { Lesson }
 import ./ranking { describe_chance }
+import ./reviews { Review }
 import ./tiles { TileSet }
 import ./weeks { Week }
 import ./words { WordList }
@@ -41,6 +42,7 @@ pub fn booklet(player: Str, week: Week, list: WordList, all_handfuls: Nat) -> Te
   text.add("Add one tile to a stem, and rearrange. A star marks a word that's new to you.\n")
   text.add("Rank 1 is the likeliest group of seven letters to be drawn.\n")
   for lesson in week.lessons { text.add("\n{lesson_text(lesson, list, all_handfuls)}") }
+  if not week.reviews.is_empty() { text.add("\n{review_text(week.reviews, all_handfuls)}") }
   text
 }
 
@@ -59,10 +61,26 @@ fn lesson_text(lesson: Lesson, list: WordList, all_handfuls: Nat) -> Text {
       "{extension.rank}",
       describe_chance(group.draws, all_handfuls),
     ]
-    rows.append(wrapped_rows(labels, starred(group.words, new_words)))
+    rows.append(wrapped_rows(labels, flagged(group.words, new_words, "*")))
   }
 
   "{title}\n\n{unicode.format_table(rows, [:left, :left, :right])}"
+}
+
+fn review_text(week_reviews: [Review], all_handfuls: Nat) -> Text {
+  var rows: List<List<Text>> = [["Letters", "Rank", "Chance", "Words"]]
+  for review in week_reviews {
+    group = review.group
+    labels: List<Text> = [
+      Text.from_chars(group.letters),
+      "{review.rank}",
+      describe_chance(group.draws, all_handfuls),
+    ]
+    rows.append(wrapped_rows(labels, flagged(group.words, Set.of(review.due), "!")))
+  }
+
+  listing = unicode.format_table(rows, [:left, :right])
+  "Review\nAn exclamation mark follows a word that you missed, and that's due again.\n\n{listing}"
 }
 
 pub fn quiz(player: Str, week: Week) -> Text {
@@ -76,7 +94,7 @@ pub fn answers(player: Str, week: Week) -> Text {
   total = week.questions.sum(question => question.answers.size)
   var text = heading(player, week, "answers")
   text.add("Score a point for each word, out of {total}. A star marks this week's new words.\n\n")
-  text + question_table(week, words => starred(words, new_words))
+  text + question_table(week, words => flagged(words, new_words, "*"))
 }
 
 // The quiz and its answer sheet are both laid out here, so that their numbers agree.
@@ -92,7 +110,7 @@ fn question_table(week: Week, show_answers: fn([Text]) -> List<Text>) -> Text {
 
 // The coach can add this to the player's file of known words as it is.
 pub fn new_word_list(week: Week) -> Text {
-  "# Week {week.number}\n{week.new_words().sorted().join("\n")}\n"
+  "# Week {week.number}\n" + week.new_words().sorted().map(word => "{word}\n").join("")
 }
 
 fn heading(player: Str, week: Week, kind: Str) -> Text {
@@ -102,8 +120,8 @@ fn heading(player: Str, week: Week, kind: Str) -> Text {
 
 fn count_new(words: [Text]) -> Text { words.size.with_noun("new word", "new words") }
 
-fn starred(words: [Text], new_words: Set<Text>) -> List<Text> {
-  words.map(word => if new_words.has(word) { "{word}*" } else { "{word}" })
+fn flagged(words: [Text], chosen: Set<Text>, flag: Str) -> List<Text> {
+  words.map(word => if chosen.has(word) { "{word}{flag}" } else { "{word}" })
 }
 
 // Returns table rows that hold all the words. Only the first has the labels.

@@ -1,3 +1,4 @@
+import ./players { Player }
 import ./samples { english_tiles }
 import ./stems
 import ./weeks { Schedule }
@@ -9,15 +10,19 @@ fn word_list() -> WordList {
   WordList.parse(listed.replace(" ", "\n"), bag)
 }
 
+fn first_week(list: WordList, player_file: Str, schedule: Schedule) -> Week {
+  player = Player.parse("Ada", player_file, list)
+  ranked = ranking.rank(list, bag, 7)
+  backlog = reviews.Backlog.new(ranked, player.results)
+  weeks.plan(list, stems.find(ranked), player.known, backlog, schedule)[0]
+}
+
 fn sample_week() -> Week {
-  list = word_list()
-  schedule = Schedule { first_week: 3, weeks: 1, stems_per_week: 2 }
-  weeks.plan(
-    list,
-    stems.find(ranking.rank(list, bag, 7)),
-    Set.of<Text>(["RETAINS", "SATINET"]),
-    schedule,
-  )[0]
+  first_week(word_list(), "RETAINS\nSATINET", Schedule {
+    first_week: 3,
+    weeks: 1,
+    stems_per_week: 2,
+  })
 }
 
 test "a booklet shows all of a stem's words, and stars the new ones" {
@@ -74,6 +79,37 @@ test "the list of new words has one on each line" {
     == "# Week 3\nANESTRI\nNASTIER\nQUICKLY\nRATINES\nRETINAS\nZANIEST\n"
 }
 
+test "a booklet ends with its reviews, and the quiz has them among its questions" {
+  player_file = """
+    ANESTRI\nRATINES\nSATINET
+    week 1 missed ZANIEST\nweek 1 missed RETINAS\nweek 2 missed NASTIER
+    week 1 missed RETAINS\nweek 2 right RETAINS
+    """
+  week =
+    first_week(word_list(), player_file, Schedule { first_week: 3, weeks: 1, stems_per_week: 1 })
+  expect booklet("Ada", week, word_list(), draws.of_size(bag, 7)).ends_with("""
+    +Y   CIKLQUY     4  1 in 2,070,300  QUICKLY*
+
+    Review
+    An exclamation mark follows a word that you missed, and that's due again.
+
+    Letters  Rank  Chance       Words
+    AEINRST     1  1 in 5,325   ANESTRI   NASTIER!  RATINES  RETAINS
+                                RETINAS!
+    AEINSTZ     3  1 in 19,103  ZANIEST!
+
+    """)
+  expect answers("Ada", week).ends_with("""
+    Score a point for each word, out of 7. A star marks this week's new words.
+
+    1.  CIKLQUY  QUICKLY*
+    2.  AEINRST  ANESTRI   NASTIER  RATINES  RETAINS
+                 RETINAS
+    3.  AEINSTZ  ZANIEST
+
+    """)
+}
+
 type GroupSize = Int where 1 <= it <= 42
 
 test "however large a group is, every sheet has all of its words" (size: GroupSize) {
@@ -90,7 +126,7 @@ test "however large a group is, every sheet has all of its words" (size: GroupSi
   listed = anagrams.first_items(size).sorted()
   list = WordList.parse(listed.join("\n"), bag)
   schedule = Schedule { first_week: 1, weeks: 1, stems_per_week: 1 }
-  week = weeks.plan(list, stems.find(ranking.rank(list, bag, 7)), Set(), schedule)[0]
+  week = first_week(list, "", schedule)
   all_starred = listed.map(word => "{word}*")
 
   expect cells_after("Words", ranking_table(list, bag, 7, none)).last_items(size) == listed

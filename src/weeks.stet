@@ -1,7 +1,10 @@
-// Divides a player's lessons into weeks, each with its quiz.
+// Divides a player's lessons into weeks, each with its reviews and its quiz.
+import ./lapses
 import ./lessons { Lesson }
 import ./quiz { Question }
+import ./ranking { Group }
 import ./results { Result }
+import ./reviews { Backlog, Review }
 import ./stems { Stem }
 import ./words { WordList }
 
@@ -41,17 +44,42 @@ pub fn start(wanted: Positive?, weeks: Positive, marked: [Result]) -> Positive {
   week_before + 1
 }
 
-pub data Week { number: Int, lessons: List<Lesson>, questions: List<Question> }
+// A week that has no lesson and no review has no questions, and gets no sheets.
+pub data Week {
+  number: Positive,
+  lessons: List<Lesson>,
+  reviews: List<Review>,
+  questions: List<Question>,
+}
 
 pub spec fn lessons_in(weeks: [Week]) -> List<Lesson> { weeks.flat_map(week => week.lessons) }
 
-// The weeks are numbered in order. None is empty or overfull, and only the last may be short.
+// The player's results, and then every word on these weeks' answer sheets as right in its week.
+pub spec fn history_after(marked: [Result], weeks: [Week]) -> List<Result> {
+  decreases weeks.size
+
+  last = weeks.last() else return marked
+  history_after(marked, weeks[..weeks.size - 1])
+    + lapses.all_right(last.questions.flat_map(question => question.answers), last.number)
+}
+
+// The weeks are numbered in order. None is overfull, and no lesson comes after a short one.
 spec fn keep_to(weeks: [Week], schedule: Schedule) -> Bool {
   weeks.size <= schedule.weeks and every at, week in weeks {
     week.number == schedule.first_week + at
-      and 1 <= week.lessons.size <= schedule.stems_per_week
-      and (at == weeks.size - 1 or week.lessons.size == schedule.stems_per_week)
+      and week.lessons.size <= schedule.stems_per_week
+      and (at == 0
+        or week.lessons.size == 0
+        or weeks[at - 1].lessons.size == schedule.stems_per_week)
   }
+}
+
+// The week has the reviews that its history calls for, and its quiz asks for them and its new
+// words.
+spec fn is_set(week: Week, list: WordList, ranked: [Group], history: [Result]) -> Bool {
+  new_words = week.lessons.flat_map(lesson => lesson.new_words)
+  reviews.are_chosen(week.reviews, ranked, week.number, new_words, none, history)
+    and quiz.asks_for(week.questions, new_words + week.reviews.flat_map(review => review.due), list)
 }
 
 // Every rule for one player's weeks.
@@ -60,45 +88,50 @@ pub spec fn is_course(
   list: WordList,
   stems: [Stem],
   known: Set<Text>,
+  ranked: [Group],
+  marked: [Result],
   schedule: Schedule,
 ) -> Bool {
   taught = lessons_in(weeks)
   lessons.all_teach(taught, known)
     and lessons.are_best_first(taught, stems, known)
     and keep_to(weeks, schedule)
-    and (every week in weeks {
-      quiz.asks_for(week.questions, week.lessons.flat_map(lesson => lesson.new_words), list)
+    and (every at, week in weeks {
+      is_set(week, list, ranked, history_after(marked, weeks[..at]))
     })
     and (taught.size == schedule.weeks * schedule.stems_per_week
       or every stem in stems { lessons.is_spent(stem, known, taught) })
+    and (weeks.size == schedule.weeks or every group in ranked {
+      not reviews.has_review_to_come(group, history_after(marked, weeks))
+    })
 }
 
-// Returns the schedule's weeks, or fewer if the player runs out of words to learn.
-pub fn plan(list: WordList, stems: [Stem], known: Set<Text>, schedule: Schedule) -> List<Week> {
+// Returns the schedule's weeks, or fewer if the player runs out of words to learn and to review.
+pub fn plan(
+  list: WordList,
+  stems: [Stem],
+  known: Set<Text>,
+  backlog: Backlog,
+  schedule: Schedule,
+) -> List<Week> {
   proved require stems.strictly_sorted((a, b) => a.letters < b.letters)
-  claim is_course(result, list, stems, known, schedule)
+  claim is_course(result, list, stems, known, backlog.ranked, backlog.lapses.history, schedule)
 
   wanted = i128(schedule.weeks) * schedule.stems_per_week
   chosen = lessons.plan(stems, known, Size(min(wanted, Size.largest())))
 
-  var weeks = List<Week>()
-  for batch in chosen.chunks(schedule.stems_per_week) {
-    invariant lessons_in(weeks) + _rest.remaining().flat_map(later => later) == chosen
-    invariant keep_to(weeks, schedule)
-    invariant _rest.remaining().size == 0
-      or lessons_in(weeks).size == weeks.size * schedule.stems_per_week
-    invariant _rest.remaining().size == 0
-      or every week in weeks { week.lessons.size == schedule.stems_per_week }
-    invariant every week in weeks {
-      quiz.asks_for(week.questions, week.lessons.flat_map(lesson => lesson.new_words), list)
-    }
+  var weeks = List<Week>(), taught = 0, ahead = copy backlog
+  while weeks.size < schedule.weeks {
+    batch = chosen[taught..].first_items(schedule.stems_per_week)
+    if batch.is_empty() and ahead.next_review() is none { break }
 
     number = schedule.first_week + weeks.size
-    weeks.push(Week {
-      number,
-      lessons: batch,
-      questions: quiz.set(list, new_words_in(batch), number),
-    })
+    new_words = new_words_in(batch)
+    choice = ahead.choose(number, new_words, none)
+    questions = quiz.set(list, new_words + choice.reviews.flat_map(review => review.due), number)
+    ahead.count_as_right(questions.flat_map(question => question.answers), number)
+    weeks.push(Week { number, lessons: batch, reviews: choice.reviews, questions })
+    taught += batch.size
   }
 
   weeks
@@ -113,3 +146,5 @@ pub fn Week.new_words(self) -> List<Text> {
 
   new_words_in(@lessons)
 }
+
+pub fn Week.is_skipped(self) -> Bool { @questions.is_empty() }

@@ -1,4 +1,3 @@
-import ./ranking
 import ./samples { english_tiles }
 import ./stems as stem_finder
 import ./tiles { TileSet }
@@ -8,10 +7,11 @@ fn outline(schedule: Schedule) -> List<Text> {
   bag = TileSet.parse(english_tiles)
   list = WordList.parse("RETAINS\nNASTIER\nZANIEST\nQUICKLY\nJOURNAL", bag)
   ranked = ranking.rank(list, bag, 7)
-  plan(list, stem_finder.find(ranked), Set.of<Text>(["RETAINS"]), schedule).map(week => {
-    answers = week.questions.flat_map(question => question.answers).sorted()
-    "{week.number}: {week.new_words().join(" ")} / {answers.join(" ")}"
-  })
+  plan(list, stem_finder.find(ranked), Set.of<Text>(["RETAINS"]), Backlog.new(ranked, []), schedule)
+    .map(week => {
+      answers = week.questions.flat_map(question => question.answers).sorted()
+      "{week.number}: {week.new_words().join(" ")} / {answers.join(" ")}"
+    })
 }
 
 test "the last week has the stems that are left, and no empty week follows it" {
