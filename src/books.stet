@@ -148,5 +148,11 @@ fn summary(player: Str, planned: [Week], backlog: Backlog, schedule: Schedule) -
 
   review_count = planned.sum(week => week.reviews.size)
   if review_count > 0 { text.add(", {review_count.with_noun("review", "reviews")}") }
+
+  // The plan only ends before the last week that was asked for if nothing is waiting.
+  if planned.last() is some(last) and last.waiting > 0 {
+    text.add(", {last.waiting.with_commas()} waiting")
+  }
+
   text
 }

@@ -37,6 +37,7 @@ data Books {
   out: cli.File,          // the folder to create
   weeks: Positive = 4,    // write N weeks
   stems: Positive = 3,    // teach N stems each week
+  reviews: Positive?,     // review at most N groups each week
   first_week: Positive?,  // number the weeks from N, and not from after each player's results
 } where weeks - 1 <= Int.max_value() - (first_week else 1), "the last week's number is too large"
 
@@ -148,7 +149,13 @@ fn enroll(take player: Player, options: Books) -> Enrollment {
     })
   }
 
-  schedule = Schedule { first_week, weeks: options.weeks, stems_per_week: options.stems }
+  schedule = Schedule {
+    first_week,
+    weeks: options.weeks,
+    stems_per_week: options.stems,
+    review_limit: options.reviews,
+  }
+
   Enrollment { player, schedule }
 }
 

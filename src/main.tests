@@ -441,3 +441,51 @@ test "the coach hears when the next review is, if there's no week to write" with
       == "Efe: nothing to review until week 9223372036854775808\n"
   })
 }
+
+test "--reviews keeps the best ranked groups, and the others wait" with scenarios {
+  with_club(() => {
+    write_file(
+      "Ada.txt",
+      """
+        RETAINS\nOUTLINE\nweek 2 right TOENAIL\nweek 2 missed ELATION\nweek 1 missed NASTIER
+        week 2 missed OUTLINE\nweek 2 right OUTLINE\nweek 1 missed ZANIEST
+        """,
+    )
+    write_file("Bola.txt", "# nothing yet\n")
+    expect run_command("books {inputs} --weeks 3 --stems 1 --reviews 1 --out out Ada.txt Bola.txt")
+      == CommandResult {
+        stdout: "Ada: 3 weeks, 3 stems, 6 new words, 3 reviews, 2 waiting\n"
+          + "Bola: 3 weeks, 3 stems, 10 new words\n",
+      }
+
+    expect run_command("mark {inputs} out/Ada/week-03-answers.txt").stdout == """
+      # Week 3 for Ada: 8 of 8
+      week 3 right ELATION
+      week 3 right NASTIER
+      week 3 right RETAINS
+      week 3 right RETINAS
+      week 3 right STAINER
+      week 3 right STEARIN
+      week 3 right TOENAIL
+      week 3 right TRAINED
+
+      """
+    expect run_command("books {inputs} --reviews 0 --out none Ada.txt").exit_code == 2
+  })
+}
+
+test "the marks for a quiz can be added to the player's file as they are" with scenarios {
+  with_tool(() => {
+    write_file("Ada.txt", "retains")
+    expect run_command("books {inputs} --weeks 1 --out first Ada.txt").exit_code == 0
+    write_file("sheet", contents("first/Ada/week-01-answers.txt").replace("ZANIEST", "ZANIETS"))
+    write_file("Ada.txt", contents("Ada.txt") + run_command("mark {inputs} sheet").stdout)
+    expect run_command("books {inputs} --weeks 52 --out next Ada.txt") == CommandResult {
+      stdout: "Ada: 3 weeks, 0 stems, 0 new words (all that are left to learn), 3 reviews\n",
+    }
+
+    for week in ["02", "04", "08"] {
+      expect contents("next/Ada/week-{week}-answers.txt").ends_with("\n\n1.  AEINSTZ  ZANIEST\n")
+    }
+  })
+}

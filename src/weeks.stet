@@ -10,8 +10,12 @@ import ./words { WordList }
 
 pub type Positive = Int where it >= 1
 
-pub data Schedule { first_week: Positive, weeks: Positive, stems_per_week: Positive }
-  where weeks - 1 <= Int.max_value() - first_week, "the last week's number is too large"
+pub data Schedule {
+  first_week: Positive,
+  weeks: Positive,
+  stems_per_week: Positive,
+  review_limit: Positive? = none,
+} where weeks - 1 <= Int.max_value() - first_week, "the last week's number is too large"
 
 pub type BadStart = not_after(latest_result: Int) | too_large
 
@@ -44,11 +48,13 @@ pub fn start(wanted: Positive?, weeks: Positive, marked: [Result]) -> Positive {
   week_before + 1
 }
 
-// A week that has no lesson and no review has no questions, and gets no sheets.
+// A week that has no lesson and no review has no questions, and gets no sheets. `waiting` counts
+// the groups that the limit kept out of its reviews.
 pub data Week {
   number: Positive,
   lessons: List<Lesson>,
   reviews: List<Review>,
+  waiting: Int,
   questions: List<Question>,
 }
 
@@ -76,9 +82,15 @@ spec fn keep_to(weeks: [Week], schedule: Schedule) -> Bool {
 
 // The week has the reviews that its history calls for, and its quiz asks for them and its new
 // words.
-spec fn is_set(week: Week, list: WordList, ranked: [Group], history: [Result]) -> Bool {
+spec fn is_set(
+  week: Week,
+  list: WordList,
+  ranked: [Group],
+  limit: Int?,
+  history: [Result],
+) -> Bool {
   new_words = week.lessons.flat_map(lesson => lesson.new_words)
-  reviews.are_chosen(week.reviews, ranked, week.number, new_words, none, history)
+  reviews.are_chosen(week.reviews, ranked, week.number, new_words, limit, history)
     and quiz.asks_for(week.questions, new_words + week.reviews.flat_map(review => review.due), list)
 }
 
@@ -97,7 +109,7 @@ pub spec fn is_course(
     and lessons.are_best_first(taught, stems, known)
     and keep_to(weeks, schedule)
     and (every at, week in weeks {
-      is_set(week, list, ranked, history_after(marked, weeks[..at]))
+      is_set(week, list, ranked, schedule.review_limit, history_after(marked, weeks[..at]))
     })
     and (taught.size == schedule.weeks * schedule.stems_per_week
       or every stem in stems { lessons.is_spent(stem, known, taught) })
@@ -127,10 +139,17 @@ pub fn plan(
 
     number = schedule.first_week + weeks.size
     new_words = new_words_in(batch)
-    choice = ahead.choose(number, new_words, none)
+    choice = ahead.choose(number, new_words, schedule.review_limit)
     questions = quiz.set(list, new_words + choice.reviews.flat_map(review => review.due), number)
     ahead.count_as_right(questions.flat_map(question => question.answers), number)
-    weeks.push(Week { number, lessons: batch, reviews: choice.reviews, questions })
+    weeks.push(Week {
+      number,
+      lessons: batch,
+      reviews: choice.reviews,
+      waiting: choice.waiting,
+      questions,
+    })
+
     taught += batch.size
   }
 
