@@ -109,7 +109,35 @@ def check_lesson(lesson, stem, new):
         for letters in sorted(by_stem[stem], key=ranks.get)]
 
 
-def check_week(folder, name, week, learner):
+class Reviser:
+    """Keeps the week in which each missed word is next due, as the weeks go by."""
+
+    def __init__(self, missed, week, limit):
+        self.due = {word: week + 1 for word in missed}
+        self.times_right = Counter()
+        self.by_rank = sorted({alphagram(word) for word in missed}, key=ranks.get)
+        self.limit = limit
+        self.reviews = self.waiting = 0
+
+    def review(self, week, taught_groups):
+        """Returns the rows of the week's Review table, and counts its quiz as right."""
+        due = {word for word, due_week in self.due.items() if due_week <= week}
+        wanted = [letters for letters in self.by_rank
+                  if letters not in taught_groups and not due.isdisjoint(groups[letters])]
+        chosen = wanted[:self.limit]
+        self.reviews += len(chosen)
+        self.waiting = len(wanted) - len(chosen)
+        for letters in [*taught_groups, *chosen]:
+            for word in self.due.keys() & groups[letters]:
+                self.times_right[word] += 1
+                self.due[word] = week + 2 * self.times_right[word]
+                if self.times_right[word] == 3:
+                    del self.due[word]
+        return [[letters, str(ranks[letters]), *chance(letters),
+                 *[word + "!" * (word in due) for word in groups[letters]]] for letters in chosen]
+
+
+def check_week(folder, name, week, learner, reviser=None):
     """Checks one week's sheets, and returns its numbers of stems and of new words."""
     booklet, quiz, answers, new_words = [
         Path(f"{folder}/{name}/week-{week:02}-{kind}.txt").read_text()
@@ -118,6 +146,7 @@ def check_week(folder, name, week, learner):
         assert sheet.startswith(f"Week {week} {kind} for {name}\n")
 
     taught = set()
+    booklet, _, review_table = booklet.partition("\nReview\n")
     introduction, *lessons = booklet.split("\nStem ")
     for lesson in lessons:
         stem, new = learner.learn_best_stem()
@@ -127,8 +156,12 @@ def check_week(folder, name, week, learner):
     assert f"has {len(lessons):,} stems and {len(taught):,} new words." in introduction
     assert new_words.splitlines() == [f"# Week {week}", *sorted(taught)]
 
+    taught_groups = {alphagram(word) for word in taught}
+    reviews = reviser.review(week, taught_groups) if reviser else []
+    assert rows(review_table, "[A-Z]{7}") == reviews
+
     asked = [row[1] for row in rows(quiz, r"\d+\.")]
-    assert sorted(asked) == sorted({alphagram(word) for word in taught})
+    assert sorted(asked) == sorted([*taught_groups, *[row[0] for row in reviews]])
     assert rows(quiz, r"\d+\.") == [
         [f"{n}.", letters, *["_" * 12] * len(groups[letters])]
         for n, letters in enumerate(asked, 1)]
@@ -184,3 +217,22 @@ learner = Learner(team["player1"])
 check_week("all", "player1", 1, learner)
 assert all(
     word in learner.familiar for letters in groups if counts[letters] for word in groups[letters])
+
+# That course's answer sheet is marked, with half of its words deleted.
+sheet = Path("all/player1/week-01-answers.txt").read_text()
+asked = sorted(word for row in rows(sheet, r"\d+\.") for word in groups[row[1]])
+missed = set(rng.sample(asked, len(asked) // 2))
+Path("sheet").write_text(
+    re.sub(r"(?<!\.  )[A-Z]{7}", lambda word: "" if word[0] in missed else word[0], sheet))
+results = {word: f"week 1 {'missed' if word in missed else 'right'} {word}" for word in asked}
+assert run("mark", "sheet").splitlines() == [
+    f"# Week 1 for player1: {len(asked) - len(missed)} of {len(asked)}", *results.values()]
+
+# A player with a third of those results has a year of new words and reviews.
+marked = asked[::3]
+Path("Ada.txt").write_text("\n".join(results[word] for word in marked))
+summary = run("books", "--out", "reviews", "--weeks", "52", "--reviews", "500", "Ada.txt")
+learner, reviser = Learner(marked), Reviser(missed.intersection(marked), 1, 500)
+new_count = sum(check_week("reviews", "Ada", n, learner, reviser)[1] for n in range(2, 54))
+assert summary == (f"Ada: 52 weeks, 156 stems, {new_count:,} new words, "
+                   f"{reviser.reviews:,} reviews, {reviser.waiting:,} waiting\n")
