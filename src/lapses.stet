@@ -52,37 +52,58 @@ pub spec fn all_right(words: [Text], week: WeekNumber) -> List<Result> {
 // A word's latest miss, and the later weeks in which it was right.
 data Lapse { missed: WeekNumber, right: List<WeekNumber> }
 
-spec fn sums_up(lapse: Lapse, word: Text, history: [Result]) -> Bool {
-  (any miss in history {
-    miss.word == word and miss.outcome == :missed and miss.week == lapse.missed
-  })
+spec fn was_missed_in(word: Text, week: Int, history: [Result]) -> Bool {
+  any miss in history {
+    miss.word == word and miss.outcome == :missed and miss.week == week
+  }
+}
+
+spec fn is_sound(lapse: Lapse, word: Text, history: [Result]) -> Bool {
+  was_missed_in(word, lapse.missed, history)
     and missed_before(word, lapse.missed + 1, history)
     and lapse.right.all_distinct(week => week)
-    and (every week in lapse.right { counts_as_right(word, week, history) })
-    and every marked in history {
-      if marked.word == word and marked.outcome == :right and marked.week > lapse.missed {
-        lapse.right.has(marked.week)
-      }
-    }
+    and every week in lapse.right { counts_as_right(word, week, history) }
+}
+
+spec fn has_all(lapse: Lapse, word: Text, history: [Result]) -> Bool {
+  every marked in history {
+    if marked.word == word and marked.week > lapse.missed { lapse.right.has(marked.week) }
+  }
 }
 
 // Only claims need `history`, which has all the results that have been counted.
 pub type Lapses { by_word: Map<Text, Lapse>, pub readonly history: ProofOnly<List<Result>> }
   claim every miss in @history { miss.outcome == :right or @by_word.has(miss.word) }
-  claim every word, lapse in @by_word { sums_up(lapse, word, @history) }
+  claim every word, lapse in @by_word {
+    is_sound(lapse, word, @history) and has_all(lapse, word, @history)
+  }
 
 pub fn Lapses.new(history: [Result]) -> Lapses {
   claim result.history == history
 
   var by_word = Map<Text, Lapse>()
-  for miss in history {
+  for at, miss in history {
+    invariant every done in history[..at] {
+      done.outcome == :right
+        or by_word.get(done.word) is some(latest) and done.week <= latest.missed
+    }
+
+    invariant every word, latest in by_word {
+      latest.right.size == 0 and was_missed_in(word, latest.missed, history)
+    }
+
     if miss.outcome != :missed { continue }
     edit lapse = by_word.get_or_insert(miss.word, Lapse { missed: miss.week, right: [] })
     lapse.missed = max(lapse.missed, miss.week)
   }
 
   // Whatever comes after the latest miss is a right.
-  for marked in history {
+  for at, marked in history {
+    invariant every miss in history { miss.outcome == :right or by_word.has(miss.word) }
+    invariant every word, found in by_word {
+      is_sound(found, word, history) and has_all(found, word, history[..at])
+    }
+
     if edit by_word.get(marked.word) is some(lapse) and marked.week > lapse.missed {
       lapse.right.push_unique(marked.week)
     }
@@ -115,7 +136,19 @@ pub fn Lapses.due_week(self, word: Text) -> i128? {
 pub fn Lapses.count_as_right(edit self, words: [Text], week: WeekNumber) {
   claim @history == old @history + all_right(words, week)
 
-  for word in words {
+  spec before = @history
+  spec after = @history + all_right(words, week)
+  prove every word, found in @by_word { is_sound(found, word, after) }
+  for at, word in words {
+    invariant @history == before
+    invariant every miss in before { miss.outcome == :right or @by_word.has(miss.word) }
+    invariant every other, found in @by_word {
+      is_sound(found, other, after)
+        and has_all(found, other, before)
+        and (not words[..at].has(other) or week <= found.missed or found.right.has(week))
+    }
+
+    prove after[before.size + at] == Result { week, outcome: :right, word }
     if edit @by_word.get(word) is some(lapse) and week > lapse.missed {
       lapse.right.push_unique(week)
     }

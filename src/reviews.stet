@@ -16,6 +16,22 @@ pub spec fn needs_review(group: Group, week: Int, new_words: [Text], history: [R
     and every word in group.words { not new_words.has(word) }
 }
 
+// The review is of a ranked group that needs one, and says which of its words are due.
+spec fn is_called_for(
+  review: Review,
+  ranked: [Group],
+  week: Int,
+  new_words: [Text],
+  history: [Result],
+) -> Bool {
+  1 <= review.rank <= ranked.size
+    and identical(review.group, ranked[review.rank - 1])
+    and needs_review(review.group, week, new_words, history)
+    and every word: Text {
+      review.due.has(word) == (review.group.words.has(word) and is_due(word, week, history))
+    }
+}
+
 // The reviews are of the best ranked groups that need one, and only the limit leaves any out.
 pub spec fn are_chosen(
   reviews: [Review],
@@ -27,14 +43,7 @@ pub spec fn are_chosen(
 ) -> Bool {
   reviews.strictly_sorted((a, b) => a.rank < b.rank)
     and reviews.size <= (limit else reviews.size)
-    and (every review in reviews {
-      1 <= review.rank <= ranked.size
-        and identical(review.group, ranked[review.rank - 1])
-        and needs_review(review.group, week, new_words, history)
-        and every word: Text {
-          review.due.has(word) == (review.group.words.has(word) and is_due(word, week, history))
-        }
-    })
+    and (every review in reviews { is_called_for(review, ranked, week, new_words, history) })
     and every at, group in ranked {
       if needs_review(group, week, new_words, history) {
         (any review in reviews { review.rank == at + 1 })
@@ -80,8 +89,16 @@ pub fn Backlog.next_review(self) -> i128? {
   claim (result is not none) == any group in @ranked { has_review_to_come(group, @lapses.history) }
 
   var earliest: i128? = none
-  for at in @positions {
-    for word in @ranked[at].words {
+  for done, at in @positions {
+    invariant (earliest is not none)
+      == any earlier in @positions[..done] { has_review_to_come(@ranked[earlier], @lapses.history) }
+
+    spec had_one = earliest is not none
+    for position, word in @ranked[at].words {
+      invariant (earliest is not none)
+        == (had_one
+          or any earlier in @ranked[at].words[..position] { is_to_come(earlier, @lapses.history) })
+
       due = @lapses.due_week(word) else continue
       earliest = min(due, earliest else due)
     }
@@ -100,10 +117,40 @@ pub fn Backlog.choose(self, week: WeekNumber, new_words: [Text], limit: Int?) ->
       and not @ranked[at].words.any(word => asked.has(word))
   })
 
-  reviews = wanted.first_items(limit else wanted.size).map(at => {
+  prove wanted.strictly_sorted((a, b) => a < b)
+  prove every at in wanted {
+    at < @ranked.size and needs_review(@ranked[at], week, new_words, @lapses.history)
+  }
+
+  prove every at, group in @ranked {
+    if needs_review(group, week, new_words, @lapses.history) { wanted.has(at) }
+  }
+
+  var reviews = List<Review>()
+  for done, at in wanted.first_items(limit else wanted.size) {
+    invariant reviews.size == done
+    invariant every position, review in reviews {
+      review.rank == wanted[position] + 1
+        and is_called_for(review, @ranked, week, new_words, @lapses.history)
+    }
+
     group = @ranked[at]
-    Review { rank: at + 1, group, due: group.words.filter(word => @is_due(word, week)) }
-  })
+    reviews.push(Review {
+      rank: at + 1,
+      group,
+      due: group.words.filter(word => @is_due(word, week)),
+    })
+  }
+
+  prove reviews.strictly_sorted((a, b) => a.rank < b.rank)
+  prove every position, review in reviews { review.rank == wanted[position] + 1 }
+  prove every position, at in wanted {
+    if position < reviews.size {
+      reviews[position].rank == at + 1
+    } else {
+      limit == reviews.size and every review in reviews { review.rank <= at }
+    }
+  }
 
   Choice { reviews, waiting: wanted.size - reviews.size }
 }

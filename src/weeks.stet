@@ -133,7 +133,19 @@ pub fn plan(
   chosen = lessons.plan(stems, known, Size(min(wanted, Size.largest())))
 
   var weeks = List<Week>(), taught = 0, ahead = copy backlog
+  spec marked = backlog.lapses.history
   while weeks.size < schedule.weeks {
+    invariant 0 <= taught <= chosen.size and lessons_in(weeks) == chosen[..taught]
+    invariant keep_to(weeks, schedule)
+    invariant taught == chosen.size or taught == weeks.size * schedule.stems_per_week
+    invariant taught == chosen.size
+      or every week in weeks { week.lessons.size == schedule.stems_per_week }
+    invariant identical(ahead.ranked, backlog.ranked)
+    invariant ahead.lapses.history == history_after(marked, weeks)
+    invariant every at, week in weeks {
+      is_set(week, list, backlog.ranked, schedule.review_limit, history_after(marked, weeks[..at]))
+    }
+
     batch = chosen[taught..].first_items(schedule.stems_per_week)
     if batch.is_empty() and ahead.next_review() is none { break }
 
