@@ -1,9 +1,14 @@
 // Gathers the whole team's sheets into named files.
+part proofs/books
+
 import big { Nat }
 import ./draws
+import ./lapses
 import ./lessons
 import ./players { Player }
+import ./quiz
 import ./ranking { Group }
+import ./results { Result }
 import ./reviews { Backlog }
 import ./sheets
 import ./stems { Stem }
@@ -12,6 +17,7 @@ import ./weeks { Schedule, Week }
 import ./words { WordList }
 
 pub data Enrollment { player: Player, schedule: Schedule }
+  where player.results.all(marked => marked.week < schedule.first_week)
 
 pub data Sheet { file_name: Text, text: Text }
 
@@ -109,6 +115,62 @@ pub proof fn no_player_is_short_changed(
   } by {
     stems.word_has_a_stem(all_stems, list, bag, word)
   }
+}
+
+spec fn asks_for(week: Week, word: Text) -> Bool {
+  any question in week.questions { question.answers.has(word) }
+}
+
+// Until a missed word has been right in three later weeks, four weeks never go by without it,
+// unless the limit was reached in the fourth.
+pub proof fn no_missed_word_is_dropped(
+  course: [Week],
+  ranked: [Group],
+  all_stems: [Stem],
+  enrollment: Enrollment,
+  list: WordList,
+  bag: TileSet,
+  word: Text,
+  from: Int,
+) {
+  spec own = enrollment.player.results
+  spec schedule = enrollment.schedule
+
+  require ranking.is_ranking(ranked, list, bag, 7)
+  require weeks.is_course(course, list, all_stems, enrollment.player.known, ranked, own, schedule)
+  require list.words.has(word), word.char_list().size == 7, stems.can_be_drawn(word, bag)
+  require 0 <= from <= schedule.weeks - 4
+  require lapses.is_to_come(word, weeks.history_after(own, course[..min(from, course.size)]))
+
+  claim (any at, week in course { from <= at <= from + 3 and asks_for(week, word) })
+    or (from + 3 < course.size and schedule.review_limit == course[from + 3].reviews.size)
+
+  if any at, week in course { from <= at <= from + 3 and asks_for(week, word) } { return }
+  start = min(from, course.size)
+  end = min(from + 3, course.size)
+  history = weeks.history_after(own, course[..end])
+  history_has(own, course[..start])
+  history_stays(own, course, word, start, end)
+  is_still_to_come(word, weeks.history_after(own, course[..start]), history)
+
+  position = ranked.find_where(group => group.words.has(word)) else return
+  group = ranked[position]
+  words.sorted_letters_are_the_alphagram(group.letters, word.char_list())
+  prove group.draws.value() > 0
+  prove reviews.has_review_to_come(group, history)
+  prove if end == course.size { identical(course[..end], course) }
+  prove from + 3 < course.size
+
+  week = course[from + 3]
+  new_words = week.lessons.flat_map(lesson => lesson.new_words)
+  prove every marked in weeks.history_after(own, course[..start]) { marked.week + 4 <= week.number }
+  prove lapses.is_due(word, week.number, history)
+  wanted = new_words + week.reviews.flat_map(review => review.due)
+  asks_for_the_group(week, wanted, group, word, list, bag)
+  prove every other in group.words { not new_words.has(other) }
+  prove reviews.needs_review(group, week.number, new_words, history)
+  prove every review in week.reviews { not review.due.has(word) }
+  prove every review in week.reviews { review.rank != position + 1 }
 }
 
 fn lay_out(player: Str, planned: [Week], list: WordList, all_handfuls: Nat) -> List<Sheet> {
