@@ -70,6 +70,7 @@ pub fn for_team(team: [Enrollment], list: WordList, bag: TileSet) -> List<Book> 
         )
     }
 
+    // Without this, the proof takes a long search.
     invariant every book in books {
       if lay_out(book.player, book.course, list, all_handfuls) returns pages {
         book.sheets == pages
@@ -156,19 +157,17 @@ pub proof fn no_missed_word_is_dropped(
   position = ranked.find_where(group => group.words.has(word)) else return
   group = ranked[position]
   words.sorted_letters_are_the_alphagram(group.letters, word.char_list())
-  prove group.draws.value() > 0
-  prove reviews.has_review_to_come(group, history)
-  prove if end == course.size { identical(course[..end], course) }
-  prove from + 3 < course.size
 
+  // The course can't have ended, since the word still has a review to come.
+  prove from + 3 < course.size
   week = course[from + 3]
   new_words = week.lessons.flat_map(lesson => lesson.new_words)
-  prove every marked in weeks.history_after(own, course[..start]) { marked.week + 4 <= week.number }
+
+  // No word waits more than four weeks, so it's due, and only the limit can have kept it out.
   prove lapses.is_due(word, week.number, history)
   wanted = new_words + week.reviews.flat_map(review => review.due)
   asks_for_the_group(week, wanted, group, word, list, bag)
   prove every other in group.words { not new_words.has(other) }
-  prove reviews.needs_review(group, week.number, new_words, history)
   prove every review in week.reviews { not review.due.has(word) }
   prove every review in week.reviews { review.rank != position + 1 }
 }

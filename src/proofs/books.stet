@@ -27,10 +27,7 @@ proof fn history_stays(own: [Result], course: [Week], word: Text, from: Int, to:
     }
   }
 
-  if from < to {
-    history_stays(own, course, word, from, to - 1)
-    prove identical(course[..to][..to - 1], course[..to - 1])
-  }
+  if from < to { history_stays(own, course, word, from, to - 1) }
 }
 
 proof fn is_still_to_come(word: Text, before: [Result], after: [Result]) {
@@ -43,10 +40,6 @@ proof fn is_still_to_come(word: Text, before: [Result], after: [Result]) {
     if lapses.is_to_come(word, before) and (every marked in before { marked.week + 4 <= week }) {
       lapses.is_due(word, week, after)
     }
-  }
-
-  prove every week: Int {
-    lapses.counts_as_right(word, week, before) == lapses.counts_as_right(word, week, after)
   }
 }
 
@@ -65,9 +58,7 @@ proof fn asks_for_the_group(
     if week.questions.first_where(question => is_permutation(other.char_list(), question.letters))
         is some(question) {
       prove is_permutation(other.char_list(), group.letters)
-      prove is_permutation(word.char_list(), group.letters)
       prove is_permutation(word.char_list(), question.letters)
-      prove question.answers.has(word)
     }
   }
 }
