@@ -28,8 +28,9 @@
 - A tile file with no `?` line has no blanks. One that names a tile twice, or has no tiles, is
   refused, and so is an empty word list.
 - A line may end in LF, CR LF, CR or any of Unicode's other line breaks. A comment ends there too.
-- Spaces and invisible characters, such as a byte-order mark, are dropped from both ends of an entry.
-  One inside a word isn't dropped, so that word is refused or, in a player's file, not recognized.
+- Spaces and invisible characters, such as a byte-order mark, are dropped from both ends of an
+  entry. One inside a word isn't dropped, so that word is refused or, in a player's file, not
+  recognized.
 - A word that's listed twice counts once.
 - A known word that isn't in the word list is ignored, with a warning.
 - A player's name is their file's, less any extension: a last dot with only A to Z or digits after
@@ -44,7 +45,8 @@
   counted as taught.
 - A booklet shows all of a stem's words, and stars the new ones. The quiz leaves out groups that
   have no new word, unless they're reviews.
-- The same inputs always give the same sheets, and asking for more weeks doesn't change earlier ones.
+- The same inputs always give the same sheets, and asking for more weeks doesn't change earlier
+  ones.
 - A week with no stems and no reviews is skipped, and later weeks keep their numbers. So a player
   may get fewer weeks, or an empty folder. A week with only reviews gets all four sheets.
 - The folder that holds `--out` has to exist, and `--out` can't be `.` or a link. An empty folder is
@@ -60,7 +62,8 @@
 - A sheet with no heading, or whose questions aren't numbered 1, 2, 3 onward, is refused.
 - A word under another question isn't accepted there, even if it also scores under its own.
 - If a sheet has the same letters twice, their words get one result each, and score under either.
-- Invisible characters are dropped from both ends of an answer.
+- Invisible characters are dropped from both ends of an answer. A control character in a name or an
+  unaccepted answer is printed as U+FFFD.
 
 ### Results and reviews
 - A line of several words that begins with "week" has to be a result, with a week from 1. WEEK by

@@ -3,6 +3,7 @@
 `tileword` helps a word game coach teach the most useful words first. It groups a word list into
 anagrams, ranks the groups by their chance of being drawn, and writes each player weekly booklets,
 quizzes and answer sheets. They're built on six-letter stems that make new words with one more tile.
+It marks the quizzes too, and brings missed words back for review.
 
 ## Running it
 Build it with `stet build -o tmp/tileword`. Then, in the folder example/:
@@ -19,21 +20,37 @@ Build it with `stet build -o tmp/tileword`. Then, in the folder example/:
     Ada: 2 weeks, 2 stems, 52 new words
     Chidi: 2 weeks, 2 stems, 61 new words
 
+    ../tmp/tileword mark --words words.txt --tiles tiles.txt quiz.txt
+
+    # Week 1 for Ada: 1 of 2
+    # Not accepted: ELATOIN
+    week 1 missed ELATION
+    week 1 right TOENAIL
+
 - `rank` lists the seven-letter groups, or those of another `--length`. Draws is the number of
   handfuls of that many tiles that spell the group, with blanks standing for any letter.
 - `books` creates the `--out` folder, which has to be new or empty. It writes 4 weeks of 3 stems
   unless you say otherwise. Each player gets a folder of plain text files: week-01-booklet.txt,
   week-01-quiz.txt, week-01-answers.txt, week-01-new-words.txt, and so on.
-- It remembers nothing between runs. To carry on after week 4, add those weeks' new-words files to
-  each player's file, and run `books` again with `--first-week 5` and another `--out`.
+- `mark` reads a quiz with the player's words typed in or, for a paper quiz, its answer sheet with
+  the missed words deleted. It prints a result for each of the quiz's words.
+- It remembers nothing between runs. To carry on, add what `mark` prints to the player's file, and
+  run `books` again with another `--out`. Each player starts the week after their latest result. For
+  weeks that weren't marked, add their new-words files, and say where to start with `--first-week`.
+- A missed word comes back after a week, two weeks after it's right, and four weeks after it's right
+  again. A third right ends its reviews, and a miss starts them again. The booklet ends with a
+  Review table, and the quiz asks for those groups too. A run plans as if its own quizzes will all
+  be right.
+- `--reviews N` keeps a week's N best ranked reviews, and the others wait. The summary ends with the
+  number of reviews, and how many were left waiting in the last week.
 
-The input files are UTF-8 text. Case doesn't matter, and `#` starts a comment.
+The input files are UTF-8 text. Case doesn't matter, and `#` starts a comment in these three:
 
 | File | Each line has |
 |-|-|
 | `--words` | an accepted word |
 | `--tiles` | a letter and its count, such as `E 12`, or `? 2` for the blanks |
-| a player's, such as Ada.txt | a word that the player knows. The file's name is the player's |
+| a player's, such as Ada.txt | a word that the player knows, or a result such as `week 1 missed ELATION`. The file's name is the player's |
 
 It exits with 1 for a mistake in a file, 2 for a wrong option or a file that can't be read, and 3 if
 it can't write its output, or 141 if whatever was reading it has gone. The summary is printed after
@@ -41,8 +58,9 @@ the books are saved, so they're still there if only the summary is lost.
 
 ## How far it's checked
 Proved, for every word list, tile set and team, in any run that finishes:
-- The word list has just the words that were read from its file. A player knows just the listed
-  words that were read from theirs. Reading them is only tested.
+- The word list has just the words that were read from its file. A player has just the results for
+  listed words that were read from theirs, and knows just those words and its other listed ones.
+  Reading them is only tested.
 - A draw count is exactly what you'd get by trying every handful from the bag once, blanks included.
   So is the number of all handfuls. The N of "1 in N" is the nearest whole number to their ratio.
 - The ranking has every group of its length once, likeliest first, with ties in alphabetical order.
@@ -52,21 +70,38 @@ Proved, for every word list, tile set and team, in any run that finishes:
   Just those words are called new.
 - Each stem chosen is the best one left: no other's new words have a larger total of draw counts.
   Ties go as NOTES.md says.
-- Each player gets the weeks that were asked for, numbered in order and full, unless there's no
-  seven-letter word left to learn that can be drawn. Then only the last week may be short.
-- A week's quiz has one question for each group that has one of that week's new words, and no other.
+- A player's first week is after all of their results. It's the one that was asked for, or else the
+  very next.
+- Each player's weeks are numbered in order, and have the stems that were asked for until there's no
+  seven-letter word left to learn that can be drawn. No stem comes after a short week. The weeks
+  only end early if there's no review to come either.
+- A word is due just when NOTES.md says, counting the run's earlier answer sheets as right. A week
+  reviews just the seven-letter groups that can be drawn, have a due word and have none of its new
+  words, by rank. A limit keeps the best ranked.
+- Until a missed word of such a group has been right in three later weeks, it's asked at least once
+  in any four weeks of the run, unless the fourth has all the reviews that the limit allows.
+- A week's quiz has one question for each group that has one of that week's new words or is one of
+  its reviews, and no other.
 - A quiz answer has every listed word that uses exactly its letters, once each, and no other word.
+- Marking gives one result to each listed word that a question spells, and to no other. It's right
+  just when it was read under its own question. Every other answer is listed as not accepted. Both
+  lists are alphabetical, with no repeats. Reading the sheet is only tested.
 - A run writes no file except through one save of one folder.
 
-The proofs begin once a file's lines have been read, and end at each player's weeks, which their
-sheets are laid out from. They rely on Stet's libraries. What comes before and after is only tested:
+The proofs begin once a file's lines have been read, and end at a quiz's marks, or at each player's
+weeks, which their sheets are laid out from. They rely on Stet's libraries. What comes before and
+after is only tested:
 - Reading a file: splitting it into lines and missing none, comments, invisible characters, case,
-  dotted letters and a tile's count, and which lines and files are refused. So are a player's name,
-  and passing the options and the players' files to the proved code.
-- The text of the ranking, the sheets and the summary, including that an answer sheet matches its
-  quiz, and the stars, totals and chances that they show. A separate script works every row out
-  again, with the order of the stems, for 300,000 words, ten players and 52 weeks. Writing those
-  books takes about three seconds.
+  dotted letters, a tile's count, a result, a sheet's heading, questions and answers, and which
+  lines and files are refused. So are a player's name, and passing the options and the players'
+  files to the proved code.
+- The text of the ranking, the sheets, the marks and the summary, including that an answer sheet
+  matches its quiz, which weeks get sheets, and the stars, exclamation marks, totals and chances
+  that they show. So are the number of groups waiting, and the week of the next review. Generated
+  players' reviews are compared with a plain model. A separate script works every row out again,
+  with the order of the stems, for 300,000 words, ten players and 52 weeks. Writing those books
+  takes about three seconds. It also marks a quiz of nearly 100,000 words, and checks a year of
+  reviews.
 - That the save overwrites nothing, and that the folder appears whole or not at all, even if the
   power fails or two runs meet.
 

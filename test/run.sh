@@ -20,6 +20,14 @@ Chidi: 2 weeks, 2 stems, 61 new words
 END
 grep -qxF 'Stem AEINST (TISANE): 34 new words' books/Ada/week-01-booklet.txt
 
+"$PROGRAM" mark --words words.txt --tiles tiles.txt quiz.txt > out
+diff - out <<END
+# Week 1 for Ada: 1 of 2
+# Not accepted: ELATOIN
+week 1 missed ELATION
+week 1 right TOENAIL
+END
+
 # A player with nothing to learn gets an empty folder, and other people can read the sheets.
 umask 022
 cp words.txt Expert.txt
