@@ -1,10 +1,11 @@
 # Notes
 
 ## Open questions about the spec
-- **Does `#` start a comment on a sheet that's being marked?** We say no. All that follows a
-  question is its answers, so a remark is listed as not accepted, and a word in one still scores.
-- **Should a review hide an anagram that hasn't been taught yet?** We show it and ask for it, since
-  an answer is complete. It's still taught as new later, unless it has a result by then.
+- **Should an answer sheet show an omitted word whose anagram is asked?** We say yes. The ticket
+  leaves omitted words "off the sheets", but makes no exception to rule 2, and `mark` still counts
+  them. So with RETINAS omitted, the quiz for AEINRST has a space for it, and the answer sheet has
+  it, with no star. **The coach has to check an answer sheet before he hands it to a child.** Hiding
+  the word would take an exception to rule 2, and `mark` would then call it missed.
 
 ## Rules that must always hold
 1. A draw count is an exact whole number, and no handful of tiles is counted twice or left out.
@@ -16,9 +17,12 @@
 5. My answer sheet matches my quiz, and the quiz asks for every new word in that week's booklet.
 6. The coach's files are never overwritten, and he gets all of the books or none.
 7. A word that I missed keeps coming back until I've had it right in three later weeks. A limit
-   delays it, and never drops it. This is for the seven-letter words that can be drawn.
+   delays it, and never drops it. This is for the seven-letter words that can be drawn, and that
+   aren't omitted.
 8. Marking gives each of a quiz's words exactly one result, and "right" just when it's written under
    its question.
+9. An omitted word is never taught as new, and never brings a review.
+10. Omitting words changes no group's rank or chance.
 
 ## Other rules that a user would notice
 - A handful counts once if it can spell the group, however many ways its blanks can do that.
@@ -43,8 +47,8 @@
   with more new words is first, and then the alphabetically earlier one.
 - A stem needn't be a word. If it spells any, the booklet shows them as a reminder, and they aren't
   counted as taught.
-- A booklet shows all of a stem's words, and stars the new ones. The quiz leaves out groups that
-  have no new word, unless they're reviews.
+- A booklet shows all of a stem's words that aren't omitted, and stars the new ones. The quiz leaves
+  out groups that have no new word, unless they're reviews.
 - The same inputs always give the same sheets, and asking for more weeks doesn't change earlier
   ones.
 - A week with no stems and no reviews is skipped, and later weeks keep their numbers. So a player
@@ -59,6 +63,7 @@
   case. It comes before question 1. Anything else up there is ignored.
 - A question's line may be indented, and its letters may be in any order. A line with more or fewer
   than seven letters after its number isn't a question, so it's answers to the one before.
+- `#` starts no comment on a sheet. A remark is listed as not accepted, and a word in one scores.
 - A sheet with no heading, or whose questions aren't numbered 1, 2, 3 onward, is refused.
 - A word under another question isn't accepted there, even if it also scores under its own.
 - If a sheet has the same letters twice, their words get one result each, and score under either.
@@ -80,5 +85,17 @@
 - A week reviews the groups that have a due word, except those that its quiz asks for a new word.
   With `--reviews N`, the N best ranked are kept and the others wait. Reviews never change the stems
   or the new words.
+- A review shows and asks for anagrams that haven't been taught yet. They're still taught as new
+  later, unless they have a result by then.
 - In planning a week, every word on the run's earlier answer sheets counts as right in that week.
 - Only the booklet's Review table marks due words with !, so an answer sheet can be marked as it is.
+
+### Omitted words
+- The `--omit` file is read as a player's known words are, but has no results. A line of several
+  words is refused, even if it's a result. An unlisted word is ignored, with a warning.
+- An omitted word adds nothing to a stem's worth, and isn't counted in the summary or as left to
+  learn.
+- It's gone from a stem's table and title, and from the Review table. A row with no words left goes
+  too, and so do empty brackets. A stem's or a group's letters still show, even if they spell it.
+- Its results still move the first week, but it's never due. A later run that doesn't omit it
+  reviews it as usual.
