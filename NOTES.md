@@ -93,6 +93,7 @@
 ### Omitted words
 - The `--omit` file is read as a player's known words are, but has no results. A line of several
   words is refused, even if it's a result. An unlisted word is ignored, with a warning.
+- If `--omit` is given more than once, the words of all its files are omitted.
 - An omitted word adds nothing to a stem's worth, and isn't counted in the summary or as left to
   learn.
 - It's gone from a stem's table and title, and from the Review table. A row with no words left goes

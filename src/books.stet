@@ -26,7 +26,12 @@ pub data Sheet { file_name: Text, text: Text }
 pub data Book { player: Text, course: ProofOnly<List<Week>>, sheets: List<Sheet>, summary: Text }
 
 // Returns a book for each player, in the same order.
-pub fn for_team(team: [Enrollment], list: WordList, bag: TileSet) -> List<Book> {
+pub fn for_team(
+  team: [Enrollment],
+  list: WordList,
+  bag: TileSet,
+  omitted: Set<Text>,
+) -> List<Book> {
   claim result.size == team.size
   claim if ranking.rank(list, bag, 7) returns ranked and stems.find(ranked) returns all_stems {
     stems.are_all(all_stems, list, bag) and every at, book in result {
@@ -35,9 +40,9 @@ pub fn for_team(team: [Enrollment], list: WordList, bag: TileSet) -> List<Book> 
           book.course,
           list,
           all_stems,
-          team[at].player.known,
+          team[at].player.omitting(omitted).known,
           ranked,
-          team[at].player.results,
+          team[at].player.omitting(omitted).results,
           team[at].schedule,
         )
     }
@@ -63,9 +68,9 @@ pub fn for_team(team: [Enrollment], list: WordList, bag: TileSet) -> List<Book> 
           book.course,
           list,
           all_stems,
-          team[at].player.known,
+          team[at].player.omitting(omitted).known,
           ranked,
-          team[at].player.results,
+          team[at].player.omitting(omitted).results,
           team[at].schedule,
         )
     }
@@ -77,7 +82,8 @@ pub fn for_team(team: [Enrollment], list: WordList, bag: TileSet) -> List<Book> 
       }
     }
 
-    Enrollment { player, schedule } = enrollment
+    player = enrollment.player.omitting(omitted)
+    schedule = enrollment.schedule
     backlog = Backlog.new(ranked, player.results)
     planned = weeks.plan(list, all_stems, player.known, backlog, schedule)
     books.push(Book {

@@ -42,7 +42,7 @@ fn book_for(lines: [Text], schedule: Schedule) -> Book {
   bag = TileSet.parse(english_tiles)
   list = WordList.parse(listed.join("\n"), bag)
   player = Player.parse("Ada", lines.join("\n"), list)
-  for_team([Enrollment { player, schedule }], list, bag)[0]
+  for_team([Enrollment { player, schedule }], list, bag, Set())[0]
 }
 
 fn Book.text_of(self, week: Int, kind: Str) -> Text {

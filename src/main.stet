@@ -5,8 +5,9 @@ import io
 import system
 import unicode
 import ./books { Book, Enrollment }
-import ./entries { BadLine }
+import ./entries { BadLine, Entry }
 import ./marking
+import ./omissions { Omissions }
 import ./papers { Paper }
 import ./players { Player }
 import ./sheets
@@ -39,6 +40,7 @@ data Books {
   stems: Positive = 3,    // teach N stems each week
   reviews: Positive?,     // review at most N groups each week
   first_week: Positive?,  // number the weeks from N, and not from after each player's results
+  omit: List<cli.File>,   // don't teach or review these words (an answer sheet may show one)
 } where weeks - 1 <= Int.max_value() - (first_week else 1), "the last week's number is too large"
 
 type PlayerFiles = List<cli.File> where it.size > 0
@@ -48,7 +50,7 @@ Options is cli.Cli {
 }
 
 Rank is cli.Cli
-Books is cli.Cli { out as "--out FOLDER" }
+Books is cli.Cli { out as "--out FOLDER", omit as "--omit FILE" }
 
 // The ways that a run can fail. Each holds the message for the user.
 type Failure = bad_contents(Text) | bad_option(Text) | read_failed(Text) | write_failed(Text)
@@ -99,14 +101,28 @@ fn read_team(files: [cli.File], list: WordList) -> List<Player> {
       fail Failure.bad_contents("{file.text()}: another player is also called {player.name}")
     }
 
-    for entry in player.unlisted {
-      warn("{file.text()}:{entry.line_number}: ignoring {entry.text}, which isn't in the word list")
-    }
-
+    warn_of_unlisted(file, player.unlisted)
     team.push(player)
   }
 
   team
+}
+
+fn read_omitted(files: [cli.File], list: WordList) -> Set<Text> {
+  var omitted = Set<Text>()
+  for file in files {
+    found = Omissions.parse(read_text(file), list) catch BadLine(line) { fail bad_line(file, line) }
+    warn_of_unlisted(file, found.unlisted)
+    omitted.add_all(found.words)
+  }
+
+  omitted
+}
+
+fn warn_of_unlisted(file: cli.File, unlisted: [Entry]) {
+  for entry in unlisted {
+    warn("{file.text()}:{entry.line_number}: ignoring {entry.text}, which isn't in the word list")
+  }
 }
 
 fn read_paper(file: cli.File) -> Paper {
@@ -160,9 +176,10 @@ fn enroll(take player: Player, options: Books) -> Enrollment {
 }
 
 fn write_books(player_files: [cli.File], options: Books, list: WordList, bag: TileSet) {
+  omitted = read_omitted(options.omit, list)
   var team = List<Enrollment>()
   for player in take read_team(player_files, list) { team.push(enroll(player, options)) }
-  team_books = books.for_team(team, list, bag)
+  team_books = books.for_team(team, list, bag, omitted)
   save_books(options.out, team_books)
   print(team_books.map(book => "{book.summary}\n").join(""))
 }

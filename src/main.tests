@@ -489,3 +489,122 @@ test "the marks for a quiz can be added to the player's file as they are" with s
     }
   })
 }
+
+test "an omitted word isn't taught, or counted in the summary" with scenarios {
+  with_club(() => {
+    write_file("omit.txt", "# for the school team\ntrained\nTRAINED\nRetain  # six letters\n")
+    write_file("Ada.txt", "# nothing yet\n")
+    expect run_command("books {inputs} --omit omit.txt --weeks 1 --stems 1 --out out Ada.txt")
+      == CommandResult { stdout: "Ada: 1 week, 1 stem, 6 new words\n" }
+    expect run_command("mark {inputs} out/Ada/week-01-answers.txt").stdout == """
+      # Week 1 for Ada: 6 of 6
+      week 1 right NASTIER
+      week 1 right RETAINS
+      week 1 right RETINAS
+      week 1 right STAINER
+      week 1 right STEARIN
+      week 1 right ZANIEST
+
+      """
+  })
+}
+
+test "words are omitted for every player, and the coach hears of an unlisted one" with scenarios {
+  with_club(() => {
+    write_file("omit.txt", "ELATION\nTOENAIL\nZANIETS\nBILLOWY\n")
+    write_file("Ada.txt", "# nothing yet\n")
+    write_file("Bola.txt", "RETAINS\nOUTLINE\nBILLOWY\n")
+    expect run_command("books {inputs} --omit omit.txt --out out Ada.txt Bola.txt")
+      == CommandResult {
+        stdout: "Ada: 2 weeks, 4 stems, 9 new words (all that are left to learn)\n"
+          + "Bola: 1 week, 3 stems, 7 new words (all that are left to learn)\n",
+        stderr: "tileword: omit.txt:3: ignoring ZANIETS, which isn't in the word list\n",
+      }
+  })
+}
+
+test "an omitted word's miss moves the first week, but it isn't due while omitted" with scenarios {
+  with_club(() => {
+    write_file("omit.txt", "QUICKLY\n")
+    write_file("Chidi.txt", "{club_words}week 2 missed BILLOWY\nweek 4 missed QUICKLY\n")
+    write_file("Dayo.txt", "{club_words}week 1 missed QUICKLY\n")
+    expect run_command("books {inputs} --omit omit.txt --out out Chidi.txt Dayo.txt")
+      == CommandResult {
+        stdout: "Chidi: 2 weeks, 0 stems, 0 new words (all that are left to learn), 2 reviews\n"
+          + "Dayo: no seven-letter words to learn\n",
+      }
+
+    expect run_command("mark {inputs} out/Chidi/week-05-answers.txt").stdout
+      == "# Week 5 for Chidi: 1 of 1\nweek 5 right BILLOWY\n"
+    expect run_command("books {inputs} --omit omit.txt --first-week 4 --out early Chidi.txt")
+      == refusal(2, "--first-week has to be after week 4, when Chidi has a result")
+
+    expect run_command("books {inputs} --out later Dayo.txt").exit_code == 0
+    expect contents("later/Dayo/week-02-answers.txt").ends_with("\n\n1.  CIKLQUY  QUICKLY\n")
+  })
+}
+
+test "a quiz answer is still complete when one of its words is omitted" with scenarios {
+  with_club(() => {
+    write_file("words", "ELATION\nTOENAIL\n")
+    write_file("omit.txt", "TOENAIL\n")
+    expect run_command("books {inputs} --omit omit.txt --out out Bola.txt").stdout
+      == "Bola: 1 week, 1 stem, 1 new word (all that are left to learn)\n"
+    expect contents("out/Bola/week-01-new-words.txt") == "# Week 1\nELATION\n"
+    expect contents("out/Bola/week-01-quiz.txt").ends_with("AEILNOT  ____________  ____________\n")
+    expect contents("out/Bola/week-01-answers.txt").ends_with("AEILNOT  ELATION*  TOENAIL\n")
+    expect run_command("mark {inputs} out/Bola/week-01-answers.txt").stdout
+      == "# Week 1 for Bola: 2 of 2\nweek 1 right ELATION\nweek 1 right TOENAIL\n"
+  })
+}
+
+test "a file with no words to omit changes nothing" with scenarios {
+  with_club(() => {
+    write_file("omit.txt", each("", "# none yet\n"))
+    write_file("Ada.txt", "# nothing yet\n")
+    summary = CommandResult {
+      stdout: "Ada: 2 weeks, 5 stems, 12 new words (all that are left to learn)\n",
+    }
+
+    expect run_command("books {inputs} --omit omit.txt --out out Ada.txt") == summary
+    expect run_command("books {inputs} --out plain Ada.txt") == summary
+    for week in ["01", "02"] {
+      for kind in ["booklet", "quiz", "answers", "new-words"] {
+        name = "Ada/week-{week}-{kind}.txt"
+        expect contents("out/{name}") == contents("plain/{name}")
+      }
+    }
+  })
+}
+
+test "nothing is written if the words to omit can't be read" with scenarios {
+  with_club(() => {
+    write_file("Ada.txt", "OUTLINE\n")
+    expect run_command("books {inputs} --omit omit.txt --out out Ada.txt")
+      == refusal(2, "omit.txt: no such file or folder")
+    write_file("omit.txt", "QUICKLY\nTRAINED BILLOWY\n")
+    expect run_command("books {inputs} --omit omit.txt --out out Ada.txt")
+      == refusal(1, "omit.txt:2: expected one word on the line")
+    expect read_file("out/Ada/week-01-quiz.txt") is none
+  })
+}
+
+test "a second --omit adds to the first" with scenarios {
+  with_club(() => {
+    write_file("words", "BILLOWY\nOUTLINE\nQUICKLY\n")
+    write_file("first", "QUICKLY\n")
+    write_file("second", "OUTLINE\n")
+    expect run_command("books {inputs} --omit first --omit second --out out Bola.txt").stderr == ""
+    expect contents("out/Bola/week-01-new-words.txt") == "# Week 1\nBILLOWY\n"
+  })
+}
+
+test "rank and mark don't take --omit" with scenarios {
+  with_club(() => {
+    write_file("omit.txt", "QUICKLY\n")
+    write_file("sheet", "Week 1 quiz for Ada\n1. CIKLQUY\n")
+    command = each("rank", "mark sheet")
+    expect run_command("{command} {inputs} --omit omit.txt").exit_code == 2
+    expect run_command("{command} {inputs}").exit_code == 0
+  })
+}

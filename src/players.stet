@@ -45,6 +45,25 @@ pub fn Player.parse(file_name: Str, file: Str, list: WordList) -> Player {
   player
 }
 
+// Returns the player as their books are planned: an omitted word isn't new, and has no results to
+// bring it back.
+pub fn Player.omitting(self, omitted: Set<Text>) -> Player {
+  claim every word: Text {
+    result.known.has(word) == (@known.has(word) or omitted.has(word))
+  }
+
+  claim every marked: Result {
+    result.results.has(marked) == (@results.has(marked) and not omitted.has(marked.word))
+  }
+
+  Player {
+    name: @name,
+    known: @known.union(omitted),
+    results: @results.filter(marked => not omitted.has(marked.word)),
+    unlisted: @unlisted,
+  }
+}
+
 fn plain_word(entry: Entry) -> Str {
   if results.looks_like_one(entry.text) {
     fail entry.problem("expected a result such as week 1 right RETAINS, or week 2 missed RETAINS")
