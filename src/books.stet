@@ -50,7 +50,7 @@ pub fn for_team(
 
   claim if draws.of_size(bag, 7) returns all_handfuls {
     every book in result {
-      if lay_out(book.player, book.course, list, all_handfuls) returns pages {
+      if lay_out(book.player, book.course, list, omitted, all_handfuls) returns pages {
         book.sheets == pages
       }
     }
@@ -77,7 +77,7 @@ pub fn for_team(
 
     // Without this, the proof takes a long search.
     invariant every book in books {
-      if lay_out(book.player, book.course, list, all_handfuls) returns pages {
+      if lay_out(book.player, book.course, list, omitted, all_handfuls) returns pages {
         book.sheets == pages
       }
     }
@@ -89,7 +89,7 @@ pub fn for_team(
     books.push(Book {
       player: player.name,
       course: proof_only(planned),
-      sheets: lay_out(player.name, planned, list, all_handfuls),
+      sheets: lay_out(player.name, planned, list, omitted, all_handfuls),
       summary: summary(player.name, planned, backlog, schedule),
     })
   }
@@ -178,11 +178,17 @@ pub proof fn no_missed_word_is_dropped(
   prove every review in week.reviews { review.rank != position + 1 }
 }
 
-fn lay_out(player: Str, planned: [Week], list: WordList, all_handfuls: Nat) -> List<Sheet> {
+fn lay_out(
+  player: Str,
+  planned: [Week],
+  list: WordList,
+  omitted: Set<Text>,
+  all_handfuls: Nat,
+) -> List<Sheet> {
   var pages = List<Sheet>()
   for week in planned {
     if week.is_skipped() { continue }
-    pages.push(sheet(week, "booklet", sheets.booklet(player, week, list, all_handfuls)))
+    pages.push(sheet(week, "booklet", sheets.booklet(player, week, list, omitted, all_handfuls)))
     pages.push(sheet(week, "quiz", sheets.quiz(player, week)))
     pages.push(sheet(week, "answers", sheets.answers(player, week)))
     pages.push(sheet(week, "new-words", sheets.new_word_list(week)))

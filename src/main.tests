@@ -608,3 +608,48 @@ test "rank and mark don't take --omit" with scenarios {
     expect run_command("{command} {inputs}").exit_code == 0
   })
 }
+
+test "a stem's title loses its omitted words, and then its brackets" with scenarios {
+  with_club(() => {
+    write_file("words", "{club_words}RETINA\n")
+    (omitted, title) = each(
+      ("", "Stem AEINRT (RETAIN, RETINA)"),
+      ("RETAIN", "Stem AEINRT (RETINA)"),
+      ("RETAIN\nRETINA", "Stem AEINRT"),
+    )
+    write_file("omit.txt", omitted)
+    expect run_command("books {inputs} --omit omit.txt --out out Bola.txt").exit_code == 0
+    expect contents("out/Bola/week-01-booklet.txt").contains("\n{title}: 6 new words\n")
+  })
+}
+
+test "a booklet's tables lose omitted words and empty rows, but keep their ranks" with scenarios {
+  with_club(() => {
+    write_file("omit.txt", "RETINAS\nTRAINED\nTOENAIL\nOUTLINE\nZANIEST\n")
+    write_file("Ada.txt", "week 1 missed ELATION\nweek 1 missed TOENAIL\nweek 1 missed OUTLINE\n")
+    write_file("words", "{club_words}DESTAIN\n")
+    expect run_command("books {inputs} --omit omit.txt --stems 1 --out out Ada.txt").exit_code == 0
+    expect contents("out/Ada/week-02-booklet.txt").ends_with("""
+      Stem AEINST: 5 new words
+
+      Add  Letters  Rank  Chance      Words
+      +R   AEINRST     3  1 in 5,325  NASTIER*  RETAINS*  STAINER*  STEARIN*
+      +D   ADEINST     4  1 in 7,484  DESTAIN*
+
+      Review
+      An exclamation mark follows a word that you missed, and that's due again.
+
+      Letters  Rank  Chance      Words
+      AEILNOT     1  1 in 4,133  ELATION!
+
+      """)
+    expect contents("out/Ada/week-02-answers.txt").contains("AEILNOT  ELATION   TOENAIL\n")
+    expect run_command("rank {inputs} --top 4").stdout.lines().map(row => row[..13]) == [
+      "Rank  Letters",
+      "   1  AEILNOT",
+      "   2  ADEINRT",
+      "   3  AEINRST",
+      "   4  ADEINST",
+    ]
+  })
+}

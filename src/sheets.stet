@@ -35,19 +35,31 @@ pub fn ranking_table(list: WordList, bag: TileSet, length: Int, top: Int?) -> Te
 }
 
 // `all_handfuls` is the number of seven-tile handfuls.
-pub fn booklet(player: Str, week: Week, list: WordList, all_handfuls: Nat) -> Text {
+pub fn booklet(
+  player: Str,
+  week: Week,
+  list: WordList,
+  omitted: Set<Text>,
+  all_handfuls: Nat,
+) -> Text {
   stem_count = week.lessons.size.with_noun("stem", "stems")
   var text = heading(player, week, "booklet")
   text.add("This week has {stem_count} and {count_new(week.new_words())}.\n")
   text.add("Add one tile to a stem, and rearrange. A star marks a word that's new to you.\n")
   text.add("Rank 1 is the likeliest group of seven letters to be drawn.\n")
-  for lesson in week.lessons { text.add("\n{lesson_text(lesson, list, all_handfuls)}") }
-  if not week.reviews.is_empty() { text.add("\n{review_text(week.reviews, all_handfuls)}") }
+  for lesson in week.lessons {
+    text.add("\n{lesson_text(lesson, list, omitted, all_handfuls)}")
+  }
+
+  if not week.reviews.is_empty() {
+    text.add("\n{review_text(week.reviews, omitted, all_handfuls)}")
+  }
+
   text
 }
 
-fn lesson_text(lesson: Lesson, list: WordList, all_handfuls: Nat) -> Text {
-  spelled = list.anagrams(lesson.stem.letters)
+fn lesson_text(lesson: Lesson, list: WordList, omitted: Set<Text>, all_handfuls: Nat) -> Text {
+  spelled = shown(list.anagrams(lesson.stem.letters), omitted)
   reminder = if spelled.is_empty() { "" } else { " ({spelled.join(", ")})" }
   title = "Stem {Text.from_chars(lesson.stem.letters)}{reminder}: {count_new(lesson.new_words)}"
 
@@ -61,13 +73,13 @@ fn lesson_text(lesson: Lesson, list: WordList, all_handfuls: Nat) -> Text {
       "{extension.rank}",
       describe_chance(group.draws, all_handfuls),
     ]
-    rows.append(wrapped_rows(labels, flagged(group.words, new_words, "*")))
+    rows.append(wrapped_rows(labels, flagged(shown(group.words, omitted), new_words, "*")))
   }
 
   "{title}\n\n{unicode.format_table(rows, [:left, :left, :right])}"
 }
 
-fn review_text(week_reviews: [Review], all_handfuls: Nat) -> Text {
+fn review_text(week_reviews: [Review], omitted: Set<Text>, all_handfuls: Nat) -> Text {
   var rows: List<List<Text>> = [["Letters", "Rank", "Chance", "Words"]]
   for review in week_reviews {
     group = review.group
@@ -76,7 +88,7 @@ fn review_text(week_reviews: [Review], all_handfuls: Nat) -> Text {
       "{review.rank}",
       describe_chance(group.draws, all_handfuls),
     ]
-    rows.append(wrapped_rows(labels, flagged(group.words, Set.of(review.due), "!")))
+    rows.append(wrapped_rows(labels, flagged(shown(group.words, omitted), Set.of(review.due), "!")))
   }
 
   listing = unicode.format_table(rows, [:left, :right])
@@ -89,6 +101,7 @@ pub fn quiz(player: Str, week: Week) -> Text {
   text + question_table(week, answers => answers.map(_ => "_".repeat(12)))
 }
 
+// An answer is complete, as marking expects, so it has any omitted anagrams of the words asked for.
 pub fn answers(player: Str, week: Week) -> Text {
   new_words = Set.of(week.new_words())
   total = week.questions.sum(question => question.answers.size)
@@ -120,11 +133,16 @@ fn heading(player: Str, week: Week, kind: Str) -> Text {
 
 fn count_new(words: [Text]) -> Text { words.size.with_noun("new word", "new words") }
 
+fn shown(words: [Text], omitted: Set<Text>) -> List<Text> {
+  words.filter(word => not omitted.has(word))
+}
+
 fn flagged(words: [Text], chosen: Set<Text>, flag: Str) -> List<Text> {
   words.map(word => if chosen.has(word) { "{word}{flag}" } else { "{word}" })
 }
 
-// Returns table rows that hold all the words. Only the first has the labels.
+// Returns table rows that hold all the words. Only the first has the labels, and no words make no
+// rows.
 fn wrapped_rows(labels: [Text], words: [Text]) -> List<List<Text>> {
   var rows = List<List<Text>>()
   for line in words.chunks(words_per_line) {

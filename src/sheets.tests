@@ -26,7 +26,7 @@ fn sample_week() -> Week {
 }
 
 test "a booklet shows all of a stem's words, and stars the new ones" {
-  expect booklet("Ada", sample_week(), word_list(), draws.of_size(bag, 7)) == """
+  expect booklet("Ada", sample_week(), word_list(), Set(), draws.of_size(bag, 7)) == """
     Week 3 booklet for Ada
     ======================
     This week has 2 stems and 6 new words.
@@ -87,7 +87,7 @@ test "a booklet ends with its reviews, and the quiz has them among its questions
     """
   week =
     first_week(word_list(), player_file, Schedule { first_week: 3, weeks: 1, stems_per_week: 1 })
-  expect booklet("Ada", week, word_list(), draws.of_size(bag, 7)).ends_with("""
+  expect booklet("Ada", week, word_list(), Set(), draws.of_size(bag, 7)).ends_with("""
     +Y   CIKLQUY     4  1 in 2,070,300  QUICKLY*
 
     Review
@@ -130,7 +130,8 @@ test "however large a group is, every sheet has all of its words" (size: GroupSi
   all_starred = listed.map(word => "{word}*")
 
   expect cells_after("Words", ranking_table(list, bag, 7, none)).last_items(size) == listed
-  expect cells_after("Words", booklet("Ada", week, list, draws.of_size(bag, 7))).last_items(size)
+  expect cells_after("Words", booklet("Ada", week, list, Set(), draws.of_size(bag, 7)))
+      .last_items(size)
     == all_starred
   expect cells_after("AAAAABC", quiz("Ada", week)).size == size
   expect cells_after("AAAAABC", answers("Ada", week)) == all_starred
