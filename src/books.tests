@@ -1,4 +1,4 @@
-// Compares the sheets with a plain model of the rules for reviews.
+// Compares the sheets with a plain model of the rules for reviews and omitted words.
 import random
 import ./results { Outcome }
 import ./samples { english_tiles }
@@ -38,11 +38,11 @@ fn model_due(word: Str, marks: [Mark]) -> Int? {
   due
 }
 
-fn book_for(lines: [Text], schedule: Schedule) -> Book {
+fn book_for(lines: [Text], omitted: [Text], schedule: Schedule) -> Book {
   bag = TileSet.parse(english_tiles)
   list = WordList.parse(listed.join("\n"), bag)
   player = Player.parse("Ada", lines.join("\n"), list)
-  for_team([Enrollment { player, schedule }], list, bag, Set())[0]
+  for_team([Enrollment { player, schedule }], list, bag, Set.of(omitted))[0]
 }
 
 fn Book.text_of(self, week: Int, kind: Str) -> Text {
@@ -55,6 +55,24 @@ fn capitals_in(text: Str) -> List<Text> {
   text.words()
     .filter(cell => cell.size >= 7 and cell.bytes[..7].all(b => b is 'A'..='Z'))
     .map(cell => "{cell}")
+}
+
+// Returns each line's cells, less the omitted words in a stem's table and the rows that have no
+// other.
+fn struck_out(booklet: Str, omitted: [Text]) -> List<List<Text>> {
+  var lines = List<List<Text>>()
+  for line in booklet.lines() {
+    cells = line.words().map(cell => "{cell}")
+    if not line.starts_with("+") {
+      lines.push(cells)
+      continue
+    }
+
+    left = cells[6..].filter(word => not omitted.has(word))
+    if not left.is_empty() { lines.push(cells[..6] + left) }
+  }
+
+  lines
 }
 
 test "the sheets and the summary agree with a plain model of the reviews" (seed: Int) {
@@ -75,16 +93,24 @@ test "the sheets and the summary agree with a plain model of the reviews" (seed:
     review_limit: if limit == 6 { none } else { limit },
   }
 
+  omitted = if each(false, true) { listed.filter(_ => rng.below(3) == 0) } else { [] }
   book = book_for(
     known + marks.map(mark => "week {mark.week} {mark.outcome.name} {mark.word}"),
+    omitted,
     schedule,
   )
-  without_results = book_for(known + marks.map(mark => mark.word), schedule)
+  without_results = book_for(known + marks.map(mark => mark.word), omitted, schedule)
+  as_if_known = book_for(known + marks.map(mark => mark.word) + omitted, [], schedule)
+  allowed = listed.filter(word => not omitted.has(word))
   var written = 0, stem_count = 0, word_count = 0, review_count = 0, waiting = 0
   for week in schedule.first_week..schedule.first_week + schedule.weeks {
     plain_booklet = without_results.text_of(week, "booklet")
     new_words = capitals_in(without_results.text_of(week, "new-words"))
-    due = listed.filter(word => model_due(word, marks) is some(from) and from <= week)
+    expect struck_out(plain_booklet, [])
+      == struck_out(as_if_known.text_of(week, "booklet"), omitted)
+    expect new_words == capitals_in(as_if_known.text_of(week, "new-words"))
+
+    due = allowed.filter(word => model_due(word, marks) is some(from) and from <= week)
     taught = groups.filter(group => group.1.words().any(word => new_words.has(word)))
     wanted =
       groups.filter(group => group.1.words().any(word => due.has(word)) and not taught.has(group))
@@ -93,7 +119,7 @@ test "the sheets and the summary agree with a plain model of the reviews" (seed:
     var review_table = List<Text>()
     for (letters, spelled) in reviewed {
       review_table.push(letters)
-      for word in spelled.words() {
+      for word in spelled.words().filter(word => allowed.has(word)) {
         review_table.push(word + if due.has(word) { "!" } else { "" })
       }
     }
@@ -129,7 +155,9 @@ test "the sheets and the summary agree with a plain model of the reviews" (seed:
   if review_count > 0 { expected.add(", {review_count.with_noun("review")}") }
   if waiting > 0 { expected.add(", {waiting} waiting") }
   if written == 0 {
-    to_come = groups.flat_map(group => group.1.words().filter_map(word => model_due(word, marks)))
+    to_come = allowed
+      .filter(word => groups.any(group => group.1.words().has(word)))
+      .filter_map(word => model_due(word, marks))
     expected = if to_come.min() is some(week) {
       "nothing to review until week {week}"
     } else {

@@ -100,13 +100,18 @@ def count_of(n, noun):
     return f"{n:,} {noun}" + "s" * (n != 1)
 
 
-def check_lesson(lesson, stem, new):
-    reminder = f" ({', '.join(anagrams[stem])})" if stem in anagrams else ""
+def shown(listed, omitted):
+    return [word for word in listed if word not in omitted]
+
+
+def check_lesson(lesson, stem, new, omitted):
+    spelled = shown(anagrams.get(stem, []), omitted)
+    reminder = f" ({', '.join(spelled)})" if spelled else ""
     assert new and lesson.startswith(f"{stem}{reminder}: {count_of(len(new), 'new word')}\n")
     assert rows(lesson, r"\+\w") == [
         [f"+{added_tile(stem, letters)}", letters, str(ranks[letters]), *chance(letters),
-         *starred(letters, new)]
-        for letters in sorted(by_stem[stem], key=ranks.get)]
+         *shown(starred(letters, new), omitted)]
+        for letters in sorted(by_stem[stem], key=ranks.get) if shown(groups[letters], omitted)]
 
 
 class Reviser:
@@ -119,7 +124,7 @@ class Reviser:
         self.limit = limit
         self.reviews = self.waiting = 0
 
-    def review(self, week, taught_groups):
+    def review(self, week, taught_groups, omitted):
         """Returns the rows of the week's Review table, and counts its quiz as right."""
         due = {word for word, due_week in self.due.items() if due_week <= week}
         wanted = [letters for letters in self.by_rank
@@ -134,10 +139,11 @@ class Reviser:
                 if self.times_right[word] == 3:
                     del self.due[word]
         return [[letters, str(ranks[letters]), *chance(letters),
-                 *[word + "!" * (word in due) for word in groups[letters]]] for letters in chosen]
+                 *[word + "!" * (word in due) for word in shown(groups[letters], omitted)]]
+                for letters in chosen]
 
 
-def check_week(folder, name, week, learner, reviser=None):
+def check_week(folder, name, week, learner, reviser=None, omitted=frozenset()):
     """Checks one week's sheets, and returns its numbers of stems and of new words."""
     booklet, quiz, answers, new_words = [
         Path(f"{folder}/{name}/week-{week:02}-{kind}.txt").read_text()
@@ -150,14 +156,14 @@ def check_week(folder, name, week, learner, reviser=None):
     introduction, *lessons = booklet.split("\nStem ")
     for lesson in lessons:
         stem, new = learner.learn_best_stem()
-        check_lesson(lesson, stem, new)
+        check_lesson(lesson, stem, new, omitted)
         taught |= new
 
     assert f"has {len(lessons):,} stems and {len(taught):,} new words." in introduction
     assert new_words.splitlines() == [f"# Week {week}", *sorted(taught)]
 
     taught_groups = {alphagram(word) for word in taught}
-    reviews = reviser.review(week, taught_groups) if reviser else []
+    reviews = reviser.review(week, taught_groups, omitted) if reviser else []
     assert rows(review_table, "[A-Z]{7}") == reviews
 
     asked = [row[1] for row in rows(quiz, r"\d+\.")]
@@ -234,5 +240,16 @@ Path("Ada.txt").write_text("\n".join(results[word] for word in marked))
 summary = run("books", "--out", "reviews", "--weeks", "52", "--reviews", "500", "Ada.txt")
 learner, reviser = Learner(marked), Reviser(missed.intersection(marked), 1, 500)
 new_count = sum(check_week("reviews", "Ada", n, learner, reviser)[1] for n in range(2, 54))
+assert summary == (f"Ada: 52 weeks, 156 stems, {new_count:,} new words, "
+                   f"{reviser.reviews:,} reviews, {reviser.waiting:,} waiting\n")
+
+# The same player has a year with a third of the whole list omitted.
+omitted = set(rng.sample(words, len(words) // 3))
+Path("omit").write_text("\n".join(sorted(omitted)))
+summary = run("books", "--out", "school", "--weeks", "52", "--reviews", "500", "--omit", "omit",
+              "Ada.txt")
+learner = Learner(omitted.union(marked))
+reviser = Reviser(missed.intersection(marked) - omitted, 1, 500)
+new_count = sum(check_week("school", "Ada", n, learner, reviser, omitted)[1] for n in range(2, 54))
 assert summary == (f"Ada: 52 weeks, 156 stems, {new_count:,} new words, "
                    f"{reviser.reviews:,} reviews, {reviser.waiting:,} waiting\n")
