@@ -25,6 +25,29 @@ pub data Sheet { file_name: Text, text: Text }
 // sheets show, which only claims need.
 pub data Book { player: Text, course: ProofOnly<List<Week>>, sheets: List<Sheet>, summary: Text }
 
+// No omitted word is new or due, and each review has a due word to bring it.
+spec fn leaves_out(course: [Week], omitted: Set<Text>) -> Bool {
+  every week in course {
+    (every lesson in week.lessons {
+      every word in lesson.new_words { not omitted.has(word) }
+    })
+      and every review in week.reviews {
+        review.due.size > 0 and every word in review.due { not omitted.has(word) }
+      }
+  }
+}
+
+// Each group under a stem or in a review has the rank and the draw count that the ranking gives it.
+spec fn agrees_with(course: [Week], ranked: [Group]) -> Bool {
+  every week in course {
+    (every lesson in week.lessons {
+      every extension in lesson.stem.extensions {
+        ranked.get(extension.rank - 1) == extension.group.value
+      }
+    }) and every review in week.reviews { ranked.get(review.rank - 1) == review.group }
+  }
+}
+
 // Returns a book for each player, in the same order.
 pub fn for_team(
   team: [Enrollment],
@@ -46,6 +69,13 @@ pub fn for_team(
           team[at].schedule,
         )
     }
+  }
+
+  claim every book in result { leaves_out(book.course, omitted) }
+
+  // The ranking is made from the whole list, whatever is omitted.
+  claim if ranking.rank(list, bag, 7) returns ranked {
+    every book in result { agrees_with(book.course, ranked) }
   }
 
   claim if draws.of_size(bag, 7) returns all_handfuls {
@@ -75,6 +105,10 @@ pub fn for_team(
         )
     }
 
+    invariant every book in books {
+      leaves_out(book.course, omitted) and agrees_with(book.course, ranked)
+    }
+
     // Without this, the proof takes a long search.
     invariant every book in books {
       if lay_out(book.player, book.course, list, omitted, all_handfuls) returns pages {
@@ -86,6 +120,8 @@ pub fn for_team(
     schedule = enrollment.schedule
     backlog = Backlog.new(ranked, player.results)
     planned = weeks.plan(list, all_stems, player.known, backlog, schedule)
+    proof omitted_words_stay_out(planned, ranked, all_stems, player, list, schedule, omitted)
+    proof ranks_are_kept(planned, ranked, all_stems, player, list, schedule)
     books.push(Book {
       player: player.name,
       course: proof_only(planned),
@@ -107,15 +143,19 @@ pub proof fn no_player_is_short_changed(
   list: WordList,
   bag: TileSet,
   schedule: Schedule,
+  omitted: Set<Text>,
 ) {
+  spec learner = player.omitting(omitted)
+
   require stems.are_all(all_stems, list, bag)
-  require weeks.is_course(course, list, all_stems, player.known, ranked, player.results, schedule)
+  require weeks.is_course(course, list, all_stems, learner.known, ranked, learner.results, schedule)
 
   spec taught = weeks.lessons_in(course)
   claim every lesson in taught { stems.is_stem(lesson.stem, list, bag) }
   claim every word in list.words {
     if word.char_list().size == 7
         and stems.can_be_drawn(word, bag)
+        and not omitted.has(word)
         and lessons.is_new(word, player.known, taught) {
       taught.size == schedule.weeks * schedule.stems_per_week
     }
@@ -129,7 +169,7 @@ spec fn asks_for(week: Week, word: Text) -> Bool {
 }
 
 // Until a missed word has been right in three later weeks, four weeks never go by without it,
-// unless the limit was reached in the fourth.
+// unless it's omitted or the limit was reached in the fourth.
 pub proof fn no_missed_word_is_dropped(
   course: [Week],
   ranked: [Group],
@@ -137,17 +177,22 @@ pub proof fn no_missed_word_is_dropped(
   enrollment: Enrollment,
   list: WordList,
   bag: TileSet,
+  omitted: Set<Text>,
   word: Text,
   from: Int,
 ) {
-  spec own = enrollment.player.results
+  spec learner = enrollment.player.omitting(omitted)
+  spec own = learner.results
   spec schedule = enrollment.schedule
 
   require ranking.is_ranking(ranked, list, bag, 7)
-  require weeks.is_course(course, list, all_stems, enrollment.player.known, ranked, own, schedule)
+  require weeks.is_course(course, list, all_stems, learner.known, ranked, own, schedule)
   require list.words.has(word), word.char_list().size == 7, stems.can_be_drawn(word, bag)
-  require 0 <= from <= schedule.weeks - 4
-  require lapses.is_to_come(word, weeks.history_after(own, course[..min(from, course.size)]))
+  require not omitted.has(word), 0 <= from <= schedule.weeks - 4
+  require lapses.is_to_come(
+    word,
+    weeks.history_after(enrollment.player.results, course[..min(from, course.size)]),
+  )
 
   claim (any at, week in course { from <= at <= from + 3 and asks_for(week, word) })
     or (from + 3 < course.size and schedule.review_limit == course[from + 3].reviews.size)
@@ -156,6 +201,12 @@ pub proof fn no_missed_word_is_dropped(
   start = min(from, course.size)
   end = min(from + 3, course.size)
   history = weeks.history_after(own, course[..end])
+  histories_agree(enrollment.player.results, own, course[..start], word)
+  is_still_to_come(
+    word,
+    weeks.history_after(enrollment.player.results, course[..start]),
+    weeks.history_after(own, course[..start]),
+  )
   history_has(own, course[..start])
   history_stays(own, course, word, start, end)
   is_still_to_come(word, weeks.history_after(own, course[..start]), history)

@@ -1,4 +1,4 @@
-// What a course's own answer sheets add to a player's results.
+// What a course's own answer sheets add to a player's results, and what omitting words changes.
 part of books
 
 // The result is the player's own, or a right for a word that one of the weeks asks for.
@@ -28,6 +28,22 @@ proof fn history_stays(own: [Result], course: [Week], word: Text, from: Int, to:
   }
 
   if from < to { history_stays(own, course, word, from, to - 1) }
+}
+
+// Leaving out other words' results leaves a word's history as it was.
+proof fn histories_agree(own: [Result], kept: [Result], course: [Week], word: Text) {
+  require every marked: Result {
+    if marked.word == word { kept.has(marked) == own.has(marked) }
+  }
+
+  decreases course.size
+  claim every marked: Result {
+    if marked.word == word {
+      weeks.history_after(kept, course).has(marked) == weeks.history_after(own, course).has(marked)
+    }
+  }
+
+  if course.size > 0 { histories_agree(own, kept, course[..course.size - 1], word) }
 }
 
 proof fn is_still_to_come(word: Text, before: [Result], after: [Result]) {
@@ -61,4 +77,44 @@ proof fn asks_for_the_group(
       prove is_permutation(word.char_list(), question.letters)
     }
   }
+}
+
+// The run's own answer sheets add no miss, so a word with no results is never due.
+proof fn omitted_words_stay_out(
+  course: [Week],
+  ranked: [Group],
+  all_stems: [Stem],
+  player: Player,
+  list: WordList,
+  schedule: Schedule,
+  omitted: Set<Text>,
+) {
+  require weeks.is_course(course, list, all_stems, player.known, ranked, player.results, schedule)
+  require every word in omitted { player.known.has(word) }
+  require every marked in player.results { not omitted.has(marked.word) }
+  claim leaves_out(course, omitted)
+
+  prove every at, week in course {
+    every review in week.reviews {
+      review.due.size > 0 and every word in review.due { not omitted.has(word) }
+    }
+  } by {
+    history_has(player.results, course[..at])
+  }
+}
+
+proof fn ranks_are_kept(
+  course: [Week],
+  ranked: [Group],
+  all_stems: [Stem],
+  player: Player,
+  list: WordList,
+  schedule: Schedule,
+) {
+  require weeks.is_course(course, list, all_stems, player.known, ranked, player.results, schedule)
+  require every stem in all_stems {
+    every extension in stem.extensions { ranked.get(extension.rank - 1) == extension.group.value }
+  }
+
+  claim agrees_with(course, ranked)
 }
