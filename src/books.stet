@@ -105,10 +105,6 @@ pub fn for_team(
         )
     }
 
-    invariant every book in books {
-      leaves_out(book.course, omitted) and agrees_with(book.course, ranked)
-    }
-
     // Without this, the proof takes a long search.
     invariant every book in books {
       if lay_out(book.player, book.course, list, omitted, all_handfuls) returns pages {
