@@ -43,13 +43,18 @@ Build it with `stet build -o tmp/tileword`. Then, in the folder example/:
   be right.
 - `--reviews N` keeps a week's N best ranked reviews, and the others wait. The summary ends with the
   number of reviews, and how many were left waiting in the last week.
+- `books --omit FILE` leaves that file's words out of every player's booklets. They're never taught
+  as new and never bring a review, and ranks and chances stay as `rank` prints them. **An answer
+  sheet can still show one.** An answer is always complete, so when an omitted word's anagram is
+  asked, the quiz has a space for the omitted word, the answer sheet has it, and `mark` counts it.
 
-The input files are UTF-8 text. Case doesn't matter, and `#` starts a comment in these three:
+The input files are UTF-8 text. Case doesn't matter, and `#` starts a comment in these four:
 
 | File | Each line has |
 |-|-|
 | `--words` | an accepted word |
 | `--tiles` | a letter and its count, such as `E 12`, or `? 2` for the blanks |
+| `--omit` | a word to leave out. The file may be empty |
 | a player's, such as Ada.txt | a word that the player knows, or a result such as `week 1 missed ELATION`. The file's name is the player's |
 
 It exits with 1 for a mistake in a file, 2 for a wrong option or a file that can't be read, and 3 if
@@ -60,7 +65,11 @@ the books are saved, so they're still there if only the summary is lost.
 Proved, for every word list, tile set and team, in any run that finishes:
 - The word list has just the words that were read from its file. A player has just the results for
   listed words that were read from theirs, and knows just those words and its other listed ones.
-  Reading them is only tested.
+  An `--omit` file gives just the listed words that were read from it. Reading them is only tested.
+- An omitted word is never new and never due, and every review has a due word. Whatever is omitted,
+  each group in a lesson or a review has the rank and the draw count of the whole list's ranking.
+  In the rules below for stems, weeks and reviews, an omitted word counts as known, and its results
+  count only toward the first week.
 - A draw count is exactly what you'd get by trying every handful from the bag once, blanks included.
   So is the number of all handfuls. The N of "1 in N" is the nearest whole number to their ratio.
 - The ranking has every group of its length once, likeliest first, with ties in alphabetical order.
@@ -79,7 +88,8 @@ Proved, for every word list, tile set and team, in any run that finishes:
   reviews just the seven-letter groups that can be drawn, have a due word and have none of its new
   words, by rank. A limit keeps the best ranked.
 - Until a missed word of such a group has been right in three later weeks, it's asked at least once
-  in any four weeks of the run, unless the fourth has all the reviews that the limit allows.
+  in any four weeks of the run, unless it's omitted or the fourth has all the reviews that the limit
+  allows.
 - A week's quiz has one question for each group that has one of that week's new words or is one of
   its reviews, and no other.
 - A quiz answer has every listed word that uses exactly its letters, once each, and no other word.
@@ -93,15 +103,16 @@ weeks, which their sheets are laid out from. They rely on Stet's libraries. What
 after is only tested:
 - Reading a file: splitting it into lines and missing none, comments, invisible characters, case,
   dotted letters, a tile's count, a result, a sheet's heading, questions and answers, and which
-  lines and files are refused. So are a player's name, and passing the options and the players'
-  files to the proved code.
+  lines and files are refused. So are a player's name, and passing the options, the players'
+  files and the omitted words to the proved code.
 - The text of the ranking, the sheets, the marks and the summary, including that an answer sheet
   matches its quiz, which weeks get sheets, and the stars, exclamation marks, totals and chances
-  that they show. So are the number of groups waiting, and the week of the next review. Generated
-  players' reviews are compared with a plain model. A separate script works every row out again,
-  with the order of the stems, for 300,000 words, ten players and 52 weeks. Writing those books
-  takes about three seconds. It also marks a quiz of nearly 100,000 words, and checks a year of
-  reviews.
+  that they show. So are the number of groups waiting, the week of the next review, and that a
+  booklet's tables and titles hide the omitted words. Generated players' reviews and omitted words
+  are compared with a plain model. A separate script works every row out again, with the order of
+  the stems, for 300,000 words, ten players and 52 weeks. Writing those books takes about three
+  seconds. It also marks a quiz of nearly 100,000 words, and checks a year of reviews, with and
+  without 100,000 words omitted.
 - That the save overwrites nothing, and that the folder appears whole or not at all, even if the
   power fails or two runs meet.
 
