@@ -62,59 +62,77 @@ it can't write its output, or 141 if whatever was reading it has gone. The summa
 the books are saved, so they're still there if only the summary is lost.
 
 ## How far it's checked
-Proved, for every word list, tile set and team, in any run that finishes:
-- The word list has just the words that were read from its file. A player has just the results for
-  listed words that were read from theirs, and knows just those words and its other listed ones.
-  An `--omit` file gives just the listed words that were read from it. Reading them is only tested.
-- An omitted word is never new and never due, and every review has a due word. Whatever is omitted,
-  each group in a lesson or a review has the rank and the draw count of the whole list's ranking.
-  In the rules below for stems, weeks and reviews, an omitted word counts as known, and its results
-  count only toward the first week.
+The proofs begin once a file's lines have been read. They end at the ranking, a quiz's marks, or the
+plan of each player's weeks, before any of those is turned into text. They rely on Stet's libraries.
+
+### Proved
+These hold for every word list, tile set and team, in any run that finishes.
+
+Files:
+- The word list has just the words that were read from its file. The words read from a player's file
+  or an `--omit` file, and a player's results, are kept just when the word is in the word list.
+- A player knows just the words kept from their file, including those that have a result.
+- A run writes no file except through one save of one folder.
+
+Ranks:
 - A draw count is exactly what you'd get by trying every handful from the bag once, blanks included.
   So is the number of all handfuls. The N of "1 in N" is the nearest whole number to their ratio.
 - The ranking has every group of its length once, likeliest first, with ties in alphabetical order.
-- A lesson's stem has six letters. Under it are all of the listed words that take one more tile and
-  can be drawn, and no others, and each group has its rank in the ranking.
-- Each stem chosen has a word that the player doesn't know, and that no earlier stem in the run has.
-  Just those words are called new.
+- Each group under a stem or in a review has the same rank and draw count as in that ranking,
+  whatever is omitted.
+
+Stems and weeks:
+- A stem has six letters. Its words are all the listed ones that take one more tile and can be
+  drawn, and no others. The booklet then hides the omitted ones, which is only tested.
+- A stem's word is new just when it isn't known, isn't omitted, and isn't under an earlier stem in
+  the run. Each stem chosen has a new word.
 - Each stem chosen is the best one left: no other's new words have a larger total of draw counts.
   Ties go as NOTES.md says.
 - A player's first week is after all of their results. It's the one that was asked for, or else the
   very next.
-- Each player's weeks are numbered in order, and have the stems that were asked for until there's no
-  seven-letter word left to learn that can be drawn. No stem comes after a short week. The weeks
-  only end early if there's no review to come either.
-- A word is due just when NOTES.md says, counting the run's earlier answer sheets as right. A week
-  reviews just the seven-letter groups that can be drawn, have a due word and have none of its new
-  words, by rank. A limit keeps the best ranked.
-- Until a missed word of such a group has been right in three later weeks, it's asked at least once
-  in any four weeks of the run, unless it's omitted or the fourth has all the reviews that the limit
-  allows.
+- The weeks are numbered in order. Each has as many stems as were asked for, until no new
+  seven-letter word is left that can be drawn. The plan only ends early if there's no review to come
+  either.
+
+Reviews:
+- A word is due just when NOTES.md says, counting the run's earlier answer sheets as right. An
+  omitted word is never due.
+- A week reviews just the seven-letter groups that can be drawn and have a due word, except those
+  that have one of its new words. They're in order of rank, and `--reviews` keeps the best ranked.
+- A missed word is asked at least once in any four weeks of a run, until it has been right in three
+  later weeks. This is for seven-letter words that can be drawn and aren't omitted. `--reviews` can
+  delay it, but only while the week is full of better ranked groups. There's no limit to that wait.
+
+Quizzes and marks:
 - A week's quiz has one question for each group that has one of that week's new words or is one of
   its reviews, and no other.
 - A quiz answer has every listed word that uses exactly its letters, once each, and no other word.
-- Marking gives one result to each listed word that a question spells, and to no other. It's right
-  just when it was read under its own question. Every other answer is listed as not accepted. Both
-  lists are alphabetical, with no repeats. Reading the sheet is only tested.
-- A run writes no file except through one save of one folder.
+  That includes omitted words.
+- Marking gives one result to each listed word that a question on the sheet spells, and to no other.
+  A word is right just when it was read under its own question. Every other answer is listed as not
+  accepted. Both lists are alphabetical, with no repeats. Nothing checks that the sheet still has
+  the questions that were set, so if its last question is deleted, those words get no result.
 
-The proofs begin once a file's lines have been read, and end at a quiz's marks, or at each player's
-weeks, which their sheets are laid out from. They rely on Stet's libraries. What comes before and
-after is only tested:
+### Only tested
 - Reading a file: splitting it into lines and missing none, comments, invisible characters, case,
   dotted letters, a tile's count, a result, a sheet's heading, questions and answers, and which
-  lines and files are refused. So are a player's name, and passing the options, the players'
-  files and the omitted words to the proved code.
-- The text of the ranking, the sheets, the marks and the summary, including that an answer sheet
-  matches its quiz, which weeks get sheets, and the stars, exclamation marks, totals and chances
-  that they show. So are the number of groups waiting, the week of the next review, and that a
-  booklet's tables and titles hide the omitted words. Generated players' reviews and omitted words
-  are compared with a plain model. A separate script works every row out again, with the order of
-  the stems, for 300,000 words, ten players and 52 weeks. Writing those books takes about three
-  seconds. It also marks a quiz of nearly 100,000 words, and checks a year of reviews, with and
-  without 100,000 words omitted.
+  lines and files are refused.
+- A player's name, and passing the options, the players' files and the omitted words to the proved
+  code.
+- The text of the ranking, the sheets, the marks and the summary. That includes the stars,
+  exclamation marks, totals and chances, the number of groups waiting and the week of the next
+  review.
+- Which weeks get sheets, that an answer sheet matches its quiz, and that a booklet's tables and
+  titles hide the omitted words. A stem's or a group's letters still show if they happen to spell
+  an omitted word, as BEGINS does.
 - That the save overwrites nothing, and that the folder appears whole or not at all, even if the
   power fails or two runs meet.
 
-Checked as it runs: that the options are in range, and that no file outside `--out` is changed,
-apart from the save's own temporary folder beside it.
+The tests compare generated players' reviews and omitted words with a plain model. A separate script
+works every row out again, with the order of the stems, for 300,000 words, ten players and 52 weeks.
+Writing those books takes about three seconds. The script also marks a quiz of nearly 100,000 words,
+and checks a year of reviews, with and without 100,000 words omitted.
+
+### Checked as it runs
+The options have to be in range. No file outside `--out` can be changed, apart from the save's own
+temporary folder beside it.
