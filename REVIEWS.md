@@ -50,3 +50,60 @@ The spec or a ticket allows each of these, but each could hurt someone. I saw th
 8. **The next run removes a folder .partial-tree-of-NAME beside `--out`, whoever made it.** One that I
    made by hand went, with the file in it. NOTES.md says so of a killed run's, and the name is an
    unlikely one for the coach to use.
+
+## 2027-01-08, at eb6497b (a second look, where the first didn't go)
+**No bug found.**
+
+### What I tried
+- 120 whole seasons through the real files: `books`, a typed quiz or an edited answer sheet, `mark`,
+  its lines added to the player's file, and `books` again, until nothing was left. That was 1,365
+  runs and 2,639 marked sheets, with Yoruba, Hausa and Igbo letters in either case and either
+  encoding of a dot. Every quiz's spaces, answer sheet's stars and mark agreed with a separate
+  model. Every unknown word was taught just once, and every missed word finished its reviews.
+- `rank` on about 1,200 random lists, with lengths from 1 to 21, `--top`, and tile counts from 0 to
+  2^63 - 1. All 5,576 rows agreed with a separate count. A bag of fewer than seven tiles works too.
+- The same words, tiles and players in another order, which gave the same sheets.
+- Repeated, misspelled and extreme options, 27 odd names, files given in each other's place, and
+  files cut short. Output that was closed or full, and a save that met a limit on a file's size,
+  which gave a message and left nothing behind.
+- With 280,000 words: 300 players took 7 s, a course of every word 1 s, and 280,000 warnings 1 s.
+  Working off 34,000 missed words at 20 reviews a week, which is 3,852 weeks, took 19 s.
+
+### For the owner to decide
+These go on from the eight above, worst first. The spec, a ticket or NOTES.md allows each, and I saw
+them all. They use the files in example/, and Ada's sheets from `--stems 1`.
+
+9. **A player who answers as a numbered list loses the first word of every line.** Under the heading
+   for week 2, Ada writes `1. trainee`, `2. granite tearing` and so on, with all 20 words right.
+   `mark` takes each first word for the question's letters, and prints "6 of 20", with no warning
+   and nothing listed as not accepted. A real question's letters are always in alphabetical order.
+   Should `mark` refuse any that aren't, or count them as an answer?
+10. **Marks added to the wrong player's file are believed.** With Ada's week 2 marks in Chidi.txt,
+    Chidi starts at week 3, and has 80 words left to learn where he had 100. He's never taught the
+    other 20. There's no warning, though the file now says "# Week 2 for Ada". Should there be one?
+11. **Marking a sheet again doesn't correct it.** The coach marks the blank quiz by mistake ("0 of
+    39"), and then the right sheet ("39 of 39"), and adds both to Ada.txt. A miss outweighs a right,
+    so all 39 words come back as missed. He has to delete the first lines by hand, and README.md
+    doesn't say so. Should `books` warn of a word that's both right and missed in one week?
+12. **A second `--words` silently replaces the first.** With `--words words.txt --words add.txt`,
+    where add.txt has one word, Chidi gets "1 new word (all that are left to learn)". The other way
+    round, the added word is on no sheet. `--omit` does add its files together, so the coach may
+    expect the same here. Should a second list be added, or refused?
+13. **With `--weeks` under 4, running `books` again may never bring a review.** Efe knows every word,
+    and has ELATION missed in week 1 and right in weeks 2 and 4. Every run with `--weeks 2` says
+    "nothing to review until week 8", since there's no quiz to move her first week. `--first-week 8`
+    gets the review, but moves everyone in the run. Should the summary say to use it?
+14. **`mark` goes by today's word list, and not the quiz's.** Add RETINAE to the list after the books
+    are written, and a full answer sheet scores "20 of 21", with `week 2 missed RETINAE`. The quiz
+    had no space for it. Checking the sheet's "out of 20", as in 6, would catch this on an answer
+    sheet.
+15. **A shared `--out` folder stops being shared.** An empty folder with the group staff and mode 2770
+    came back with the coach's own group and mode 750, which would shut an assistant out. NOTES.md
+    says just that the folder is replaced. A private one, with mode 700, stayed private.
+16. **Whatever follows a quiz counts as answers to its last question.** A blank quiz with its booklet
+    after it scores "2 of 20". So does one marked a second time after `mark quiz.txt >> quiz.txt`,
+    where the line `week 2 missed LATRINE` makes LATRINE right. Should a later heading or result
+    end the sheet?
+17. **A tile file that has lost its last line, `? 2`, is taken as a set with no blanks.** The top group
+    changes from AEILNOT to AEEINRT, with no warning. A lost letter is refused if any word has it.
+    Should the file have to say `? 0`?
