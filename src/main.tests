@@ -339,6 +339,36 @@ test "mark refuses a sheet with no heading, no questions or a question left out"
   })
 }
 
+test "mark refuses answers that are written as a numbered list" with scenarios {
+  with_club(() => {
+    write_file("list.txt", "Week 2 quiz for Ada\n1. elation toenail\n2. trained\n")
+    expect run_command("mark {inputs} list.txt")
+      == refusal(1, "list.txt:2: expected a question's seven letters, in alphabetical order")
+  })
+}
+
+test "mark refuses a last question whose letters are damaged" with scenarios {
+  with_club(() => {
+    (line, message) = each(
+      ("2.  BILLOWYbillowy", "expected a question's seven letters, in alphabetical order"),
+      ("2.  AEINRSX  retains", "AEINRSX doesn't spell a word in the word list"),
+    )
+    write_file(
+      "quiz.txt",
+      """
+        Week 3 quiz for Ada
+        ===================
+        Write every word that uses all seven letters. There's a space for each.
+
+        1.  AEILNOT  elation  toenail
+        {line}
+
+        """,
+    )
+    expect run_command("mark {inputs} quiz.txt") == refusal(1, "quiz.txt:6: {message}")
+  })
+}
+
 test "the coach hears of a malformed result, and of one for an unlisted word" with scenarios {
   with_tool(() => {
     write_file("Ada.txt", "week 1 wrong RETAINS\n")
