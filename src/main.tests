@@ -1,4 +1,5 @@
 // These tests run the real main on a simulated machine.
+import random
 import server/scenarios {
   CommandResult, check_all_or_nothing, check_concurrent, read_file, run_command, start_command,
   write_file,
@@ -366,6 +367,39 @@ test "mark refuses a last question whose letters are damaged" with scenarios {
         """,
     )
     expect run_command("mark {inputs} quiz.txt") == refusal(1, "quiz.txt:6: {message}")
+  })
+}
+
+test "a numbered line is marked as a question that a quiz could ask, or is refused" (seed: Int)
+    with scenarios {
+  var rng = random.new(seed)
+  groups: List<Text> = ["AEILNOT", "BILLOWY", "CIKLQUY"]
+  spaces: List<Text> = ["", " ", "\t ", "\u{a0}", "\u{200b}"]
+  with_club(() => {
+    for _ in 0..10 {
+      var letters = groups[rng.below(groups.size)].char_list()
+      at = rng.below(letters.size)
+      match rng.below(7) {
+        0 => _ = letters.remove(at)
+        1 => letters.insert(at, letters[at])
+        2 => letters[at] = letters[max(at - 1, 0)]
+        3 => letters.swap(at, rng.below(7))
+        4 => letters.truncate(at + 1)
+        else => {}
+      }
+
+      typed = Text.from_chars(letters)
+      line = ["2", ".", typed.lower_ascii()].map(part => spaces[rng.below(spaces.size)] + part)
+      write_file("sheet", "Week 1 quiz for Ada\n1. ADEINRT trained\n{line.join("")}\n")
+      marked = run_command("mark {inputs} sheet")
+      if groups.has(typed) {
+        expect marked.exit_code == 0 and not marked.stdout.contains("Not accepted")
+        expect marked.stdout.count("missed") == if typed == "AEILNOT" { 2 } else { 1 }
+      } else {
+        expect marked.exit_code == 1 and marked.stdout == ""
+        expect marked.stderr.starts_with("tileword: sheet:3: ")
+      }
+    }
   })
 }
 

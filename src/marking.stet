@@ -12,6 +12,9 @@ spec fn is_answer(word: Text, attempt: Attempt, list: WordList) -> Bool {
 }
 
 pub fn mark(paper: Paper, list: WordList) -> Marks {
+  // Any other letters were misread, and would lose the player a word or a whole question.
+  proved require every attempt in paper.attempts { papers.could_be_asked(attempt.letters, list) }
+
   // Each of the quiz's words has exactly one result, and no other word has any.
   claim result.results.strictly_sorted((a, b) => a.word < b.word)
   claim every word: Text {

@@ -3,6 +3,7 @@ import unicode
 import ./entries { in_capitals, is_unseen }
 import ./results { WeekNumber }
 import ./stems { word_length }
+import ./words { WordList }
 
 // A question's letters, and all that's written under it, in capitals.
 pub data Attempt { letters: List<Char>, written: List<Text> }
@@ -12,6 +13,13 @@ pub data Heading { week: WeekNumber, player: Text }
 pub data Paper { heading: Heading, attempts: List<Attempt> }
 
 pub type BadPaper = no_heading | no_questions | out_of_order(line_number: Int, expected: Int)
+
+// A quiz could have asked this: seven letters, in alphabetical order, that spell a listed word.
+pub spec fn could_be_asked(letters: [Char], list: WordList) -> Bool {
+  letters.size == 7
+    and letters.is_sorted()
+    and any word in list.words { is_permutation(word.char_list(), letters) }
+}
 
 // A sheet has no comments, since a name may have a # in it and all that follows a question counts.
 pub fn Paper.parse(sheet: Str) -> Paper {
