@@ -60,9 +60,11 @@
 
 ### Marking
 - The heading is the first line such as "Week 3 quiz for Ada" or "Week 3 answers for Ada", in any
-  case. It comes before question 1. Anything else up there is ignored.
-- A question's line may be indented, and its letters may be in any order. A line with more or fewer
-  than seven letters after its number isn't a question, so it's answers to the one before.
+  case. It comes before question 1. Anything else up there is ignored, but a number, a dot and just
+  seven letters is a question there too, so the sheet is refused.
+- Below the heading, a line that begins with a number, a dot and a letter, spaces aside, is a
+  question. So 8.1.2027 isn't one, and "8. Jan" is. Its letters have to be just seven, in a quiz's
+  order (Ẹ after Z), and spell a listed word, or the sheet is refused.
 - `#` starts no comment on a sheet. A remark is listed as not accepted, and a word in one scores.
 - A sheet with no heading, or whose questions aren't numbered 1, 2, 3 onward, is refused.
 - A word under another question isn't accepted there, even if it also scores under its own.

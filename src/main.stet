@@ -125,12 +125,16 @@ fn warn_of_unlisted(file: cli.File, unlisted: [Entry]) {
   }
 }
 
-fn read_paper(file: cli.File) -> Paper {
-  Paper.parse(read_text(file)) catch papers.BadPaper(problem) {
+fn read_paper(file: cli.File, list: WordList) -> Paper {
+  Paper.parse(read_text(file), list) catch papers.BadPaper(problem) {
     fail Failure.bad_contents(match problem {
       :no_heading => "{file.text()}: there's no heading, such as Week 1 quiz for Ada"
       :no_questions => "{file.text()}: there are no questions"
       :out_of_order(line, expected) => "{file.text()}:{line}: expected question {expected}"
+      :bad_letters(line) =>
+        "{file.text()}:{line}: expected a question's seven letters, in alphabetical order"
+      :spells_nothing(line, letters) =>
+        "{file.text()}:{line}: {letters} doesn't spell a word in the word list"
     })
   }
 }
@@ -185,7 +189,7 @@ fn write_books(player_files: [cli.File], options: Books, list: WordList, bag: Ti
 }
 
 fn print_marks(sheet: cli.File, list: WordList) {
-  paper = read_paper(sheet)
+  paper = read_paper(sheet, list)
   print(marking.mark(paper, list).report(paper.heading))
 }
 

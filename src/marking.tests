@@ -3,7 +3,7 @@ import ./tiles { TileSet }
 
 fn report_on(questions: Str) -> Text {
   list = WordList.parse("TOENAIL\nELATION\nBILLOWY\nPIZZAZZ\nTOILE", TileSet.parse(english_tiles))
-  paper = Paper.parse("Week 1 quiz for Ada\n{questions}")
+  paper = Paper.parse("Week 1 quiz for Ada\n{questions}", list)
   mark(paper, list).report(paper.heading)
 }
 
@@ -30,11 +30,11 @@ test "a word under another question, or a shorter one, isn't accepted there" {
 }
 
 test "letters that are asked twice give their words one result each" {
-  expect report_on("1. AEILNOT  TOENAIL\n2. TONLIEA  ELATION")
+  expect report_on("1. AEILNOT  TOENAIL\n2. AEILNOT  ELATION")
     == "# Week 1 for Ada: 2 of 2\nweek 1 right ELATION\nweek 1 right TOENAIL\n"
 }
 
-test "letters that spell nothing have no results, and an escape isn't printed" {
-  expect report_on("1. ABCDEFG  \u{1b}[2J")
-    == "# Week 1 for Ada: 0 of 0\n# Not accepted: \u{fffd}[2J\n"
+test "an escape isn't printed" {
+  expect report_on("1. BILLOWY  \u{1b}[2J")
+    == "# Week 1 for Ada: 0 of 1\n# Not accepted: \u{fffd}[2J\nweek 1 missed BILLOWY\n"
 }

@@ -12,7 +12,12 @@ pub data Heading { week: WeekNumber, player: Text }
 
 pub data Paper { heading: Heading, attempts: List<Attempt> }
 
-pub type BadPaper = no_heading | no_questions | out_of_order(line_number: Int, expected: Int)
+pub type BadPaper =
+  | no_heading
+  | no_questions
+  | out_of_order(line_number: Int, expected: Int)
+  | bad_letters(line_number: Int)
+  | spells_nothing(line_number: Int, letters: Text)
 
 // A quiz could have asked this: seven letters, in alphabetical order, that spell a listed word.
 pub spec fn could_be_asked(letters: [Char], list: WordList) -> Bool {
@@ -22,13 +27,22 @@ pub spec fn could_be_asked(letters: [Char], list: WordList) -> Bool {
 }
 
 // A sheet has no comments, since a name may have a # in it and all that follows a question counts.
-pub fn Paper.parse(sheet: Str) -> Paper {
+pub fn Paper.parse(sheet: Str, list: WordList) -> Paper {
+  claim if succeeds {
+    every attempt in result.attempts { could_be_asked(attempt.letters, list) }
+  }
+
   var heading: Heading? = none, attempts = List<Attempt>()
   for index, line in entries.lines_of(sheet) {
     capitals = in_capitals(line)
-    if parse_question(capitals) is some((digits, attempt)) {
+
+    // Above the heading, a numbered line is only a note unless it has a question's seven letters.
+    if parse_question(capitals) is some((digits, attempt))
+        and (heading is not none or attempt.letters.size == word_length) {
       expected = attempts.size + 1
       if digits.parse_digits(10) != expected { fail BadPaper.out_of_order(index + 1, expected) }
+      if heading is none { fail BadPaper.no_heading }
+      check_letters(attempt.letters, index + 1, list)
       attempts.push(attempt)
     } else if edit attempts.last() is some(attempt) {
       attempt.written.append(answers_in(capitals))
@@ -40,6 +54,18 @@ pub fn Paper.parse(sheet: Str) -> Paper {
   paper = Paper { heading: heading else fail BadPaper.no_heading, attempts }
   if paper.attempts.is_empty() { fail BadPaper.no_questions }
   paper
+}
+
+fn check_letters(letters: [Char], line_number: Int, list: WordList) {
+  claim succeeds == could_be_asked(letters, list)
+
+  if letters.size != word_length or not letters.is_sorted() {
+    fail BadPaper.bad_letters(line_number)
+  }
+
+  if list.anagrams(letters).is_empty() {
+    fail BadPaper.spells_nothing(line_number, Text.from_chars(letters))
+  }
 }
 
 // Reads a line such as "Week 3 quiz for Ada". The name stays as it's written.
@@ -60,9 +86,9 @@ fn parse_heading(line: Str) -> Heading? {
 // Reads a line such as "1.  AEINRST  RETAINS", and returns the question's number too.
 fn parse_question(line: Str) -> (Str, Attempt)? {
   (digits, after_digits) = unicode.split_prefix_where(skip_unseen(line), c => c is '0'..='9')
-  after_dot = try after_digits.strip_prefix(".")
+  after_dot = try skip_unseen(after_digits).strip_prefix(".")
   (letters, rest) = unicode.split_prefix_where(skip_unseen(after_dot), unicode.is_letter)
-  if digits.is_empty() or letters.char_count() != word_length { return none }
+  if digits.is_empty() or letters.is_empty() { return none }
   (digits, Attempt { letters: letters.char_list(), written: answers_in(rest) })
 }
 

@@ -1,10 +1,17 @@
-import ./samples { Letter, spell }
+import ./samples { Letter, english_tiles, spell }
+import ./tiles { TileSet }
 
 const title = "Week 3 quiz for Ada\n"
 
+const listed = "RETAINS\nNASTIER\nBILLOWY\nTOENAIL\nẸJALARO"
+
+fn read(sheet: Str, word_file: Str = listed) -> Paper {
+  Paper.parse(sheet, WordList.parse(word_file, TileSet.parse("{english_tiles}\nẸ 4")))
+}
+
 // Returns a line such as "AEINRST: RETAINS NASTIER" for each question.
-fn outline(questions: Str) -> List<Text> {
-  Paper.parse(title + questions).attempts.map(attempt => {
+fn outline(questions: Str, word_file: Str = listed) -> List<Text> {
+  read(title + questions, word_file).attempts.map(attempt => {
     "{Text.from_chars(attempt.letters)}: {attempt.written.join(" ")}"
   })
 }
@@ -18,15 +25,29 @@ test "a question's answers run on to the next question" {
 
                   __stearin___
      2.  BILLOWY  ____________
-    3.toenail_elation # or toenail
+    3.aeilnot_elation # or toenail
     """
   expect outline(sheet)
-    == ["AEINRST: RETAINS NASTIER NASTIER STEARIN", "BILLOWY: ", "TOENAIL: ELATION # OR TOENAIL"]
+    == ["AEINRST: RETAINS NASTIER NASTIER STEARIN", "BILLOWY: ", "AEILNOT: ELATION # OR TOENAIL"]
 }
 
-test "a line is only a question if it begins with a number, a dot and seven letters" {
-  line = each("2. TISANE", "2. RETAINER", "2 ELATION", ". ELATION", "X 2. ELATION", "2. ELATI0N")
+test "a line is only a question if it begins with a number, a dot and a letter" {
+  line = each("2 ELATION", ". ELATION", "X 2. ELATION", "2.", "8.1.2027")
   expect outline("1. AEINRST\n{line}") == ["AEINRST: {line}"]
+}
+
+test "a question needs seven letters, in the order that a quiz prints them" {
+  line = each("2. TISANE", "2. RETAINER", "2. ELATI0N", "2. TOENAIL", "2 . A", "2. AAẸJLOR")
+  expect outline("1. AEINRST\n{line}") fails :bad_letters(3)
+}
+
+test "a question's letters have to spell a listed word" {
+  expect outline("1. abcdefg") fails :spells_nothing(2, "ABCDEFG")
+}
+
+test "a numbered note above the heading is ignored, unless it has seven letters" {
+  expect read("1. Bring a pen\n8. January\n{title}1. AEINRST") fails :out_of_order(2, 1)
+  expect read("1. Bring a pen\n8. March\n{title}1. AEINRST").attempts.size == 1
 }
 
 test "a dotted letter is one letter, however it was typed" {
@@ -37,7 +58,7 @@ test "the heading gives the week, and the name as it's written" {
   name = each("Ada", "Mr.  Okon", "Ada #2", "o\u{323}la", "A_for_*", "Ada\u{2764}\u{fe0f}")
   opening =
     each("Week 12 quiz for", "\u{feff}WEEK 12 Answers FOR", "Dear coach,\n week 12 quiz for")
-  expect Paper.parse("{opening} {name} \r\nWeek 4 quiz for Bola\n1. AEINRST").heading
+  expect read("{opening} {name} \r\nWeek 4 quiz for Bola\n1. AEINRST").heading
     == Heading { week: 12, player: name }
 }
 
@@ -50,7 +71,7 @@ test "a sheet needs a heading above its questions" {
     "Week 9223372036854775808 quiz for Ada",
     "Week 3 booklet for Ada",
   )
-  expect Paper.parse("{line}\n1. AEINRST\n{title}") fails :no_heading
+  expect read("{line}\n1. AEINRST\n{title}") fails :no_heading
 }
 
 test "the questions have to be numbered 1, 2, 3 onward" {
@@ -80,12 +101,14 @@ type Answer = List<Letter> where it.size > 0
 test "whatever is typed under a question is read back under it" (
   typed: List<([Letter; 7], List<(Gap, Answer)>)>,
 ) {
-  var sheet = "1. AAAAAAA", expected: List<Text> = ["AAAAAAA: "]
-  for at, (letters, answers) in typed {
-    sheet.add("\n {at + 2}.  {spell(letters)}")
+  var sheet = "1. AAAAAAA", word_file = "AAAAAAA", expected: List<Text> = ["AAAAAAA: "]
+  for at, (word, answers) in typed {
+    letters = Text.from_chars(spell(word).char_list().sorted())
+    word_file.add("\n{spell(word)}")
+    sheet.add("\n {at + 2}.  {letters}")
     for (gap, answer) in answers { sheet.add(gaps[gap] + spell(answer).lower_ascii()) }
-    expected.push("{spell(letters)}: {answers.map(((_, answer)) => spell(answer)).join(" ")}")
+    expected.push("{letters}: {answers.map(((_, answer)) => spell(answer)).join(" ")}")
   }
 
-  expect outline(sheet) == expected
+  expect outline(sheet, word_file) == expected
 }
