@@ -622,6 +622,18 @@ test "a quiz answer is still complete when one of its words is omitted" with sce
   })
 }
 
+test "the coach is told which answer sheet shows an omitted word" with scenarios {
+  with_club(() => {
+    write_file("omit.txt", "STAINER\nQUICKLY\nRETINAS\n")
+    write_file("Ada.txt", "# nothing yet\n")
+    expect run_command("books {inputs} --omit omit.txt --weeks 1 --stems 1 --out out Ada.txt")
+      == CommandResult {
+        stdout: "Ada: 1 week, 1 stem, 4 new words\n",
+        stderr: "tileword: Ada/week-01-answers.txt shows omitted RETINAS STAINER\n",
+      }
+  })
+}
+
 test "a file with no words to omit changes nothing" with scenarios {
   with_club(() => {
     write_file("omit.txt", each("", "# none yet\n"))
