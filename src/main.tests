@@ -634,6 +634,49 @@ test "the coach is told which answer sheet shows an omitted word" with scenarios
   })
 }
 
+test "the warnings name just the answer sheets that have omitted words, and all of those" (
+  seed: Int,
+) with scenarios {
+  var rng = random.new(seed)
+  listed = club_words.words().list()
+  omitted = listed.filter(_ => rng.below(3) == 0)
+  team = ["Bola", "Ada"]
+  with_club(() => {
+    write_file("omit.txt", omitted.reversed().join("\n"))
+    for name in team {
+      write_file(
+        name,
+        listed
+          .map(word => match rng.below(4) {
+            0 => "{word}\n"
+            1 => "week 1 missed {word}\n"
+            else => ""
+          })
+          .join(""),
+      )
+    }
+
+    // Week 100 comes after week 99, though its file's name doesn't.
+    options = "--omit omit.txt --first-week 98 --weeks 8 --stems {1 + rng.below(2)} --out out"
+    written = run_command("books {inputs} {options} {team.join(" ")}")
+
+    var expected = ""
+    for name in team {
+      for week in 98..106 {
+        path = "{name}/week-{week}-answers.txt"
+        sheet = read_file("out/{path}") else continue
+        shown = omitted.filter(word => sheet.contains(word))
+        if not shown.is_empty() {
+          expected.add("tileword: {path} shows omitted {shown.join(" ")}\n")
+        }
+      }
+    }
+
+    expect written.exit_code == 0
+    expect written.stderr == expected
+  })
+}
+
 test "a file with no words to omit changes nothing" with scenarios {
   with_club(() => {
     write_file("omit.txt", each("", "# none yet\n"))
