@@ -1,11 +1,7 @@
 # Notes
 
 ## Open questions about the spec
-- **Should an answer sheet show an omitted word whose anagram is asked?** We say yes. The ticket
-  leaves omitted words "off the sheets", but makes no exception to rule 2, and `mark` still counts
-  them. So with RETINAS omitted, the quiz for AEINRST has a space for it, and the answer sheet has
-  it, with no star. **The coach has to check an answer sheet before he hands it to a child.** Hiding
-  the word would take an exception to rule 2, and `mark` would then call it missed.
+None.
 
 ## Rules that must always hold
 1. A draw count is an exact whole number, and no handful of tiles is counted twice or left out.
@@ -23,6 +19,8 @@
    its question.
 9. An omitted word is never taught as new, and never brings a review.
 10. Omitting words changes no group's rank or chance.
+11. I'm warned of every answer sheet that has an omitted word, with all of those words, and of no
+    other sheet.
 
 ## Other rules that a user would notice
 - A handful counts once if it can spell the group, however many ways its blanks can do that.
@@ -102,3 +100,5 @@
   too, and so do empty brackets. A stem's or a group's letters still show, even if they spell it.
 - Its results still move the first week, but it's never due. A later run that doesn't omit it
   reviews it as usual.
+- The warnings of answer sheets go to standard error, after the save and before the summary. They're
+  in the summary's order of players, and then by week. Each one's words are alphabetical.

@@ -51,6 +51,9 @@ Build it with `stet build -o tmp/tileword`. Then, in the folder example/:
   as new and never bring a review, and ranks and chances stay as `rank` prints them. **An answer
   sheet can still show one.** An answer is always complete, so when an omitted word's anagram is
   asked, the quiz has a space for the omitted word, the answer sheet has it, and `mark` counts it.
+  Once the books are saved, there's a warning for each such sheet:
+
+      tileword: Ada/week-01-answers.txt shows omitted RETINAS STAINER
 
 The input files are UTF-8 text. Case doesn't matter, and `#` starts a comment in these four:
 

@@ -21,9 +21,18 @@ pub data Enrollment { player: Player, schedule: Schedule }
 
 pub data Sheet { file_name: Text, text: Text }
 
+// The omitted words that one week's answer sheet shows, in alphabetical order.
+pub data Warning { week: Int, words: List<Text> }
+
 // One player's folder. `summary` tells the coach what's in it. `course` is the weeks that the
 // sheets show, which only claims need.
-pub data Book { player: Text, course: ProofOnly<List<Week>>, sheets: List<Sheet>, summary: Text }
+pub data Book {
+  player: Text,
+  course: ProofOnly<List<Week>>,
+  sheets: List<Sheet>,
+  summary: Text,
+  warnings: List<Warning>,
+}
 
 // No omitted word is new or due, and each review has a due word to bring it.
 spec fn leaves_out(course: [Week], omitted: Set<Text>) -> Bool {
@@ -46,6 +55,25 @@ spec fn agrees_with(course: [Week], ranked: [Group]) -> Bool {
       }
     }) and every review in week.reviews { ranked.get(review.rank - 1) == review.group }
   }
+}
+
+// There's a warning for just those weeks whose answers have an omitted word, and it has just the
+// omitted words among them.
+spec fn is_warned_of(course: [Week], omitted: Set<Text>, warnings: [Warning]) -> Bool {
+  (every week in course {
+    every word in omitted {
+      if asks_for(week, word) {
+        any warning in warnings { warning.week == week.number and warning.words.has(word) }
+      }
+    }
+  })
+    and every warning in warnings {
+      warning.words.size > 0 and warning.words.is_sorted() and any week in course {
+        week.number == warning.week and every word: Text {
+          warning.words.has(word) == (omitted.has(word) and asks_for(week, word))
+        }
+      }
+    }
 }
 
 // Returns a book for each player, in the same order.
@@ -72,6 +100,7 @@ pub fn for_team(
   }
 
   claim every book in result { leaves_out(book.course, omitted) }
+  claim every book in result { is_warned_of(book.course, omitted, book.warnings) }
 
   // The ranking is made from the whole list, whatever is omitted.
   claim if ranking.rank(list, bag, 7) returns ranked {
@@ -123,6 +152,7 @@ pub fn for_team(
       course: proof_only(planned),
       sheets: lay_out(player.name, planned, list, omitted, all_handfuls),
       summary: summary(player.name, planned, backlog, schedule),
+      warnings: find_omitted(planned, omitted),
     })
   }
 
@@ -245,7 +275,30 @@ fn lay_out(
 }
 
 fn sheet(week: Week, kind: Str, take text: Text) -> Sheet {
-  Sheet { file_name: "week-{week.number.zero_pad(2)}-{kind}.txt", text }
+  Sheet { file_name: sheet_name(week.number, kind), text }
+}
+
+fn sheet_name(week: Int, kind: Str) -> Text { "week-{week.zero_pad(2)}-{kind}.txt" }
+
+// An answer is complete, so it has any omitted anagrams of the words that are asked for.
+fn find_omitted(planned: [Week], omitted: Set<Text>) -> List<Warning> {
+  claim is_warned_of(planned, omitted, result)
+
+  var warnings = List<Warning>()
+  for at, week in planned {
+    invariant is_warned_of(planned[..at], omitted, warnings)
+
+    shown = week.questions.flat_map(question => question.answers.filter(word => omitted.has(word)))
+    if not shown.is_empty() {
+      warnings.push(Warning { week: week.number, words: shown.sorted() })
+    }
+  }
+
+  warnings
+}
+
+pub fn Warning.message(self, player: Str) -> Text {
+  "{player}/{sheet_name(@week, "answers")} shows omitted {@words.join(" ")}"
 }
 
 fn summary(player: Str, planned: [Week], backlog: Backlog, schedule: Schedule) -> Text {

@@ -185,6 +185,12 @@ fn write_books(player_files: [cli.File], options: Books, list: WordList, bag: Ti
   for player in take read_team(player_files, list) { team.push(enroll(player, options)) }
   team_books = books.for_team(team, list, bag, omitted)
   save_books(options.out, team_books)
+
+  // These come before the summary, so that they're still given if it can't be printed.
+  for book in team_books {
+    for warning in book.warnings { warn(warning.message(book.player)) }
+  }
+
   print(team_books.map(book => "{book.summary}\n").join(""))
 }
 

@@ -665,7 +665,7 @@ test "the warnings name just the answer sheets that have omitted words, and all 
       for week in 98..106 {
         path = "{name}/week-{week}-answers.txt"
         sheet = read_file("out/{path}") else continue
-        shown = omitted.filter(word => sheet.contains(word))
+        shown = omitted.filter(word => sheet.replace("*", "").words().has(word))
         if not shown.is_empty() {
           expected.add("tileword: {path} shows omitted {shown.join(" ")}\n")
         }
@@ -674,6 +674,14 @@ test "the warnings name just the answer sheets that have omitted words, and all 
 
     expect written.exit_code == 0
     expect written.stderr == expected
+  })
+}
+
+test "there's no warning of a sheet that wasn't saved" with scenarios {
+  with_club(() => {
+    write_file("omit.txt", "RETINAS\n")
+    expect run_command("books {inputs} --omit omit.txt --out words Bola.txt")
+      == refusal(3, "can't create words: it already exists")
   })
 }
 

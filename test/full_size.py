@@ -18,9 +18,27 @@ TILES = dict(zip("ABCDEFGHIJKLMNOPQRSTUVWXYZ",
 BLANKS = 2
 
 
-def run(*args):
+def attempt(*args):
     command = [os.environ["PROGRAM"], *args, "--words", "words", "--tiles", "tiles"]
-    return subprocess.run(command, check=True, stdout=subprocess.PIPE, text=True).stdout
+    return subprocess.run(command, capture_output=True, text=True)
+
+
+def run(*args):
+    done = attempt(*args)
+    assert (done.returncode, done.stderr) == (0, ""), done.stderr
+    return done.stdout
+
+
+def run_omitting(omitted, folder, name, *args):
+    """Writes one player's books, checks the warnings against them, and returns the summary."""
+    Path("omit").write_text("\n".join(sorted(omitted)))
+    done = attempt("books", "--out", folder, "--omit", "omit", *args, f"{name}.txt")
+    assert done.returncode == 0, done.stderr
+    assert done.stderr.splitlines() == [
+        f"tileword: {name}/{path.name} shows omitted {' '.join(sorted(found))}"
+        for path in sorted(Path(folder, name).glob("*-answers.txt"))
+        if (found := omitted.intersection(re.findall("[A-Z]{7}", path.read_text())))] != []
+    return done.stdout
 
 
 def alphagram(letters):
@@ -245,11 +263,12 @@ assert summary == (f"Ada: 52 weeks, 156 stems, {new_count:,} new words, "
 
 # The same player has a year with a third of the whole list omitted.
 omitted = set(rng.sample(words, len(words) // 3))
-Path("omit").write_text("\n".join(sorted(omitted)))
-summary = run("books", "--out", "school", "--weeks", "52", "--reviews", "500", "--omit", "omit",
-              "Ada.txt")
+summary = run_omitting(omitted, "school", "Ada", "--weeks", "52", "--reviews", "500")
 learner = Learner(omitted.union(marked))
 reviser = Reviser(missed.intersection(marked) - omitted, 1, 500)
 new_count = sum(check_week("school", "Ada", n, learner, reviser, omitted)[1] for n in range(2, 54))
 assert summary == (f"Ada: 52 weeks, 156 stems, {new_count:,} new words, "
                    f"{reviser.reviews:,} reviews, {reviser.waiting:,} waiting\n")
+
+# A warning isn't cut short, though one answer sheet has thousands of omitted words.
+run_omitting(omitted, "long", "player0", "--weeks", "1", "--stems", "1000000")

@@ -42,3 +42,11 @@ status=0
 test "$status" = 3
 grep -q 'the output is incomplete' err
 diff -r shared kept
+
+# Such a run still warns of an answer sheet that shows an omitted word.
+echo TOENAIL > omit.txt
+status=0
+"$PROGRAM" books --words words.txt --tiles tiles.txt --omit omit.txt --out school players/Ada.txt \
+  > /dev/full 2> err || status=$?
+test "$status" = 3
+grep -qx 'tileword: Ada/week-0.-answers.txt shows omitted TOENAIL' err
