@@ -403,6 +403,40 @@ test "a numbered line is marked as a question that a quiz could ask, or is refus
   })
 }
 
+test "mark refuses an answer sheet without its last question, but not without its word"
+    with scenarios {
+  with_club(() => {
+    sheet = """
+      Week 3 answers for Ada
+      ======================
+      Score a point for each word, out of 8. A star marks this week's new words.
+
+      1.  AEINRST  NASTIER*  RETAINS*  RETINAS*  STAINER*  STEARIN*
+      2.  AEILNOT  ELATION*  TOENAIL*
+
+      """
+    write_file("answers.txt", sheet)
+    expect run_command("mark {inputs} answers.txt")
+      == refusal(1, "answers.txt: it's out of 8, but its questions spell 7 listed words")
+
+    write_file("answers.txt", "{sheet}3.  ADEINRT\n")
+    expect run_command("mark {inputs} answers.txt") == CommandResult {
+      stdout: """
+        # Week 3 for Ada: 7 of 8
+        week 3 right ELATION
+        week 3 right NASTIER
+        week 3 right RETAINS
+        week 3 right RETINAS
+        week 3 right STAINER
+        week 3 right STEARIN
+        week 3 right TOENAIL
+        week 3 missed TRAINED
+
+        """,
+    }
+  })
+}
+
 test "the coach hears of a malformed result, and of one for an unlisted word" with scenarios {
   with_tool(() => {
     write_file("Ada.txt", "week 1 wrong RETAINS\n")
