@@ -437,6 +437,84 @@ test "mark refuses an answer sheet without its last question, but not without it
   })
 }
 
+// Writes a week for a player who knows some of the club's words, and returns its answer sheet.
+fn drawn_answers(edit rng: random.Rng) -> Text {
+  write_file(
+    "Ada.txt",
+    club_words.words().filter(word => word != "ELATION" and rng.below(3) == 0).join("\n"),
+  )
+  expect run_command("books {inputs} --stems {1 + rng.below(6)} --out out Ada.txt").exit_code == 0
+  contents("out/Ada/week-01-answers.txt")
+}
+
+test "an answer sheet is marked just when it has all of its questions" (seed: Int) with scenarios {
+  with_club(() => {
+    var rng = random.new(seed)
+    (top, some(rows)) = drawn_answers(edit rng).cut_text("\n\n") else panic("it has a gap")
+    questions = rows.replace("\n ", " ").lines().map(row => "{row[2..]}")
+    for _ in 0..8 {
+      // A question may be lost or give way to a copy of another, and the rest are numbered again.
+      var kept = List<Text>()
+      for question in questions {
+        match rng.below(8) {
+          0 => {}
+          1 => kept.push(questions[rng.below(questions.size)])
+          else => kept.push(question)
+        }
+      }
+
+      var sheet = "{top}\n"
+      for at, question in kept { sheet.add("\n{at + 1}.{question}") }
+      write_file("sheet", sheet)
+      marked = run_command("mark {inputs} sheet")
+      if questions.all(question => kept.has(question)) {
+        expect marked.exit_code == 0
+      } else {
+        expect marked.exit_code == 1 and marked.stdout == ""
+      }
+    }
+  })
+}
+
+test "a sheet from books is marked in full, whichever words are typed in or deleted" (seed: Int)
+    with scenarios {
+  with_club(() => {
+    var rng = random.new(seed)
+    answers = drawn_answers(edit rng)
+    var typed = contents("out/Ada/week-01-quiz.txt"), edited = "", right = List<Text>(), total = 0
+    for line in answers.lines() {
+      // The number and the letters take up the first 11 columns.
+      if not (line.starts_with(" ") or line.get(1) == '.') {
+        edited.add("{line}\n")
+        continue
+      }
+
+      edited.add(line[..11])
+      for cell in line[11..].words() {
+        is_right = rng.below(2) == 0
+        word = cell.trim_suffix("*")
+        (before, some(after)) = typed.cut_text("____________") else panic("each word has a space")
+        typed = before + (if is_right { word.lower_ascii() } else { "" }) + after
+        if is_right {
+          edited.add("  {cell}")
+          right.push(word)
+        }
+
+        total += 1
+      }
+
+      edited.add("\n")
+    }
+
+    for sheet in [typed, edited] {
+      write_file("sheet", sheet)
+      marked = run_command("mark {inputs} sheet")
+      expect marked.stdout.starts_with("# Week 1 for Ada: {right.size} of {total}\nweek 1 ")
+      expect right.all(word => marked.stdout.contains("right {word}\n"))
+    }
+  })
+}
+
 test "the coach hears of a malformed result, and of one for an unlisted word" with scenarios {
   with_tool(() => {
     write_file("Ada.txt", "week 1 wrong RETAINS\n")
