@@ -21,6 +21,7 @@ None.
 10. Omitting words changes no group's rank or chance.
 11. I'm warned of every answer sheet that has an omitted word, with all of those words, and of no
     other sheet.
+12. An answer sheet that has lost a question is refused, and never marked in part.
 
 ## Other rules that a user would notice
 - A handful counts once if it can spell the group, however many ways its blanks can do that.
@@ -58,15 +59,18 @@ None.
 
 ### Marking
 - The heading is the first line such as "Week 3 quiz for Ada" or "Week 3 answers for Ada", in any
-  case. It comes before question 1. Anything else up there is ignored, but a number, a dot and just
-  seven letters is a question there too, so the sheet is refused.
+  case. It comes before question 1. Notes up there are ignored, but a number, a dot and just seven
+  letters is a question even above the heading, so that sheet is refused.
 - Below the heading, a line that begins with a number, a dot and a letter, spaces aside, is a
   question. So 8.1.2027 isn't one, and "8. Jan" is. Its letters have to be just seven, in a quiz's
   order (Ẹ after Z), and spell a listed word, or the sheet is refused.
 - `#` starts no comment on a sheet. A remark is listed as not accepted, and a word in one scores.
 - A sheet with no heading, or whose questions aren't numbered 1, 2, 3 onward, is refused.
+- An answer sheet's total counts on any line above question 1 but the heading, in any case. If there
+  are several, each has to be right.
 - A word under another question isn't accepted there, even if it also scores under its own.
 - If a sheet has the same letters twice, their words get one result each, and score under either.
+  They count once toward its total.
 - Invisible characters are dropped from both ends of an answer. A control character in a name or an
   unaccepted answer is printed as U+FFFD.
 

@@ -38,6 +38,10 @@ Build it with `stet build -o tmp/tileword`. Then, in the folder example/:
   numbered line unless it has seven letters, in alphabetical order, that spell a listed word, so it
   refuses a list such as "1. elation toenail". But "1. billowy" is in alphabetical order, and can't
   be told from an unanswered question, so BILLOWY is marked as missed.
+- An answer sheet says "Score a point for each word, out of N". `mark` refuses it unless its
+  questions spell just N listed words, as when a question was deleted or the word list has changed
+  its answers. A sheet without that line, such as a quiz, can't be checked so. If it has lost its
+  last question, those words get no result.
 - It remembers nothing between runs. To carry on, add what `mark` prints to the player's file, and
   run `books` again with another `--out`. Each player starts the week after their latest result. For
   weeks that weren't marked, add their new-words files, and say where to start with `--first-week`.
@@ -117,8 +121,7 @@ Quizzes and marks:
   That includes omitted words.
 - Marking gives one result to each listed word that a question on the sheet spells, and to no other.
   A word is right just when it was read under its own question. Every other answer is listed as not
-  accepted. Both lists are alphabetical, with no repeats. Nothing checks that the sheet still has
-  the questions that were set, so if its last question is deleted, those words get no result.
+  accepted. Both lists are alphabetical, with no repeats.
 
 ### Only tested
 - Reading a file: splitting it into lines and missing none, comments, invisible characters, case,

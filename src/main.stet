@@ -135,6 +135,10 @@ fn read_paper(file: cli.File, list: WordList) -> Paper {
         "{file.text()}:{line}: expected a question's seven letters, in alphabetical order"
       :spells_nothing(line, letters) =>
         "{file.text()}:{line}: {letters} doesn't spell a word in the word list"
+      :wrong_total(stated, spelled) => {
+        noun = if spelled == 1 { "word" } else { "words" }
+        "{file.text()}: it's out of {stated}, but its questions spell {spelled} listed {noun}"
+      }
     })
   }
 }

@@ -18,6 +18,7 @@ pub type BadPaper =
   | out_of_order(line_number: Int, expected: Int)
   | bad_letters(line_number: Int)
   | spells_nothing(line_number: Int, letters: Text)
+  | wrong_total(stated: Text, spelled: Int)
 
 // A quiz could have asked this: seven letters, in alphabetical order, that spell a listed word.
 pub spec fn could_be_asked(letters: [Char], list: WordList) -> Bool {
@@ -32,7 +33,7 @@ pub fn Paper.parse(sheet: Str, list: WordList) -> Paper {
     every attempt in result.attempts { could_be_asked(attempt.letters, list) }
   }
 
-  var heading: Heading? = none, attempts = List<Attempt>()
+  var heading: Heading? = none, attempts = List<Attempt>(), totals = List<Text>()
   for index, line in entries.lines_of(sheet) {
     capitals = in_capitals(line)
 
@@ -46,13 +47,16 @@ pub fn Paper.parse(sheet: Str, list: WordList) -> Paper {
       attempts.push(attempt)
     } else if edit attempts.last() is some(attempt) {
       attempt.written.append(answers_in(capitals))
-    } else if heading is none {
-      heading = parse_heading(line)
+    } else if heading is none and parse_heading(line) is some(found) {
+      heading = found
+    } else if parse_total(capitals) is some(digits) {
+      totals.push(digits)
     }
   }
 
   paper = Paper { heading: heading else fail BadPaper.no_heading, attempts }
   if paper.attempts.is_empty() { fail BadPaper.no_questions }
+  for digits in totals { check_total(digits, paper.attempts, list) }
   paper
 }
 
@@ -66,6 +70,12 @@ fn check_letters(letters: [Char], line_number: Int, list: WordList) {
   if list.anagrams(letters).is_empty() {
     fail BadPaper.spells_nothing(line_number, Text.from_chars(letters))
   }
+}
+
+// A word counts once, so that a repeated question can't make up for a lost one.
+fn check_total(digits: Str, attempts: [Attempt], list: WordList) {
+  spelled = Set.of(attempts.flat_map(attempt => list.anagrams(attempt.letters))).size
+  if digits.parse_digits(10) != spelled { fail BadPaper.wrong_total(digits, spelled) }
 }
 
 // Reads a line such as "Week 3 quiz for Ada". The name stays as it's written.
@@ -83,9 +93,17 @@ fn parse_heading(line: Str) -> Heading? {
   Heading { week: try results.parse_week(digits), player }
 }
 
+// Returns the digits of an answer sheet's total, which may be too many for an Int.
+fn parse_total(line: Str) -> Text? {
+  spaced = answers_in(line).join(" ")
+  rest = try spaced.cut_text("SCORE A POINT FOR EACH WORD OUT OF ").1
+  digits = split_digits(rest).0
+  if digits.is_empty() { none } else { digits }
+}
+
 // Reads a line such as "1.  AEINRST  RETAINS", and returns the question's number too.
 fn parse_question(line: Str) -> (Str, Attempt)? {
-  (digits, after_digits) = unicode.split_prefix_where(skip_unseen(line), c => c is '0'..='9')
+  (digits, after_digits) = split_digits(skip_unseen(line))
   after_dot = try skip_unseen(after_digits).strip_prefix(".")
   (letters, rest) = unicode.split_prefix_where(skip_unseen(after_dot), unicode.is_letter)
   if digits.is_empty() or letters.is_empty() { return none }
@@ -98,5 +116,7 @@ fn answers_in(text: Str) -> List<Text> {
     .map(answer => "{unicode.trim_where(answer, is_unseen)}")
     .filter(answer => not answer.is_empty())
 }
+
+fn split_digits(text: Str) -> (Str, Str) { unicode.split_prefix_where(text, c => c is '0'..='9') }
 
 fn skip_unseen(text: Str) -> Str { unicode.split_prefix_where(text, is_unseen).1 }

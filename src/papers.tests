@@ -81,6 +81,29 @@ test "the questions have to be numbered 1, 2, 3 onward" {
   expect outline("1. AEINRST\n{number}. AEILNOT") fails :out_of_order(3, 2)
 }
 
+const score_line = "Score a point for each word, out of"
+
+test "a total above question 1 has to be the number of words, however it's spaced" {
+  opening = each(score_line, "  score a  POINT for each word,\tout of", "Ada: {score_line}")
+  digits = each("0", "1", "3", "20", "99999999999999999999")
+  expect outline("{opening} {digits}.\n1. AEINRST") fails :wrong_total(digits, 2)
+  expect read("{opening} {digits}\n{title}1. AEINRST") fails :wrong_total(digits, 2)
+  expect outline("{opening} 2.\n1. AEINRST") == ["AEINRST: "]
+}
+
+test "a second total doesn't hide the first" {
+  expect outline("{score_line} 3\n{score_line} 2\n1. AEINRST") fails :wrong_total("3", 2)
+}
+
+test "a total doesn't match once the word list has gained or lost an answer" {
+  (word_file, spelled) = each(("RETAINS", 1), ("RETAINS\nNASTIER\nRETINAS", 3))
+  expect outline("{score_line} 2.\n1. AEINRST", word_file) fails :wrong_total("2", spelled)
+}
+
+test "neither a name nor an answer is taken for the total" {
+  expect read("Week 3 quiz for {score_line} 9\n1. AEINRST\n{score_line} 9").attempts.size == 1
+}
+
 const gaps: List<Text> = [
   " ",
   "\t",

@@ -252,6 +252,11 @@ results = {word: f"week 1 {'missed' if word in missed else 'right'} {word}" for 
 assert run("mark", "sheet").splitlines() == [
     f"# Week 1 for player1: {len(asked) - len(missed)} of {len(asked)}", *results.values()]
 
+# It's refused without its last question.
+Path("sheet").write_text(re.sub(r"\n\d+\.\D*\Z", "\n", sheet))
+done = attempt("mark", "sheet")
+assert (done.returncode, done.stdout) == (1, "") and f"out of {len(asked)}," in done.stderr
+
 # A player with a third of those results has a year of new words and reviews.
 marked = asked[::3]
 Path("Ada.txt").write_text("\n".join(results[word] for word in marked))
