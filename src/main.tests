@@ -301,6 +301,40 @@ test "mark reads a quiz with the player's words typed in" with scenarios {
   })
 }
 
+test "mark reads answers that are punctuated" with scenarios {
+  with_club(() => {
+    write_file(
+      "quiz.txt",
+      """
+        Week 3 quiz for Ada
+        8.1.2027
+
+        1.  AEILNOT  elation; toenail.
+        2.  aeinrst: retains/nastier (stainer?) retina's
+        3.  BILLOWY  billowy!
+        4.  ADEINRT  train-ed
+
+        """,
+    )
+    expect run_command("mark {inputs} quiz.txt") == CommandResult {
+      stdout: """
+        # Week 3 for Ada: 6 of 9
+        # Not accepted: RETINA'S TRAIN-ED
+        week 3 right BILLOWY
+        week 3 right ELATION
+        week 3 right NASTIER
+        week 3 right RETAINS
+        week 3 missed RETINAS
+        week 3 right STAINER
+        week 3 missed STEARIN
+        week 3 right TOENAIL
+        week 3 missed TRAINED
+
+        """,
+    }
+  })
+}
+
 test "mark reads an answer sheet with the missed words deleted" with scenarios {
   with_tool(() => {
     expect run_command("books {inputs} --out out --stems 1 Ada.txt").exit_code == 0
