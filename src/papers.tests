@@ -104,12 +104,27 @@ test "neither a name nor an answer is taken for the total" {
   expect read("Week 3 quiz for {score_line} 9\n1. AEINRST\n{score_line} 9").attempts.size == 1
 }
 
+test "each mark on the keyboard either separates two answers or stays in one" {
+  mark = Char(u8(each(33..127)))
+  typed = "RETAINS{mark}NASTIER"
+  read_back = if "_*,.;:/()!?".chars.has(mark) { "RETAINS NASTIER" } else { typed.upper_ascii() }
+  expect outline("1. AEINRST {typed}") == ["AEINRST: {read_back}"]
+}
+
 const gaps: List<Text> = [
   " ",
   "\t",
   "___",
   "*",
   ", ",
+  ".",
+  ".\n",
+  "; ",
+  ":",
+  "/",
+  " (",
+  ")",
+  "!?",
   "\n",
   "\r",
   "\r\n  ",
