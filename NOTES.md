@@ -92,7 +92,7 @@ None.
 - A review shows and asks for anagrams that haven't been taught yet. They're still taught as new
   later, unless they have a result by then.
 - In planning a week, every word on the run's earlier answer sheets counts as right in that week.
-- Only the booklet's Review table marks due words with !, so an answer sheet can be marked as it is.
+- Only the booklet's Review table marks due words with !.
 
 ### Omitted words
 - The `--omit` file is read as a player's known words are, but has no results. A line of several

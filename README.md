@@ -34,6 +34,8 @@ Build it with `stet build -o tmp/tileword`. Then, in the folder example/:
   week-01-quiz.txt, week-01-answers.txt, week-01-new-words.txt, and so on.
 - `mark` reads a quiz with the player's words typed in or, for a paper quiz, its answer sheet with
   the missed words deleted. It prints a result for each of the quiz's words.
+- Among the answers, `_ * , . ; : / ( ) ! ?` count as spaces. Any other mark, such as a hyphen, an
+  apostrophe or #, is part of its answer.
 - Keep each question's number and letters, and write the answers after them. `mark` refuses a
   numbered line unless it has seven letters, in alphabetical order, that spell a listed word, so it
   refuses a list such as "1. elation toenail". But "1. billowy" is in alphabetical order, and can't

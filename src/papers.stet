@@ -111,10 +111,13 @@ fn parse_question(line: Str) -> (Str, Attempt)? {
 }
 
 fn answers_in(text: Str) -> List<Text> {
-  unicode
-    .split_where(text, c => c.is_space() or c is '_' | '*' | ',')
+  unicode.split_where(text, separates_answers)
     .map(answer => "{unicode.trim_where(answer, is_unseen)}")
     .filter(answer => not answer.is_empty())
+}
+
+fn separates_answers(c: Char) -> Bool {
+  c.is_space() or c is '_' | '*' | ',' | '.' | ';' | ':' | '/' | '(' | ')' | '!' | '?'
 }
 
 fn split_digits(text: Str) -> (Str, Str) { unicode.split_prefix_where(text, c => c is '0'..='9') }

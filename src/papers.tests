@@ -32,8 +32,14 @@ test "a question's answers run on to the next question" {
 }
 
 test "a line is only a question if it begins with a number, a dot and a letter" {
-  line = each("2 ELATION", ". ELATION", "X 2. ELATION", "2.", "8.1.2027")
-  expect outline("1. AEINRST\n{line}") == ["AEINRST: {line}"]
+  (line, answers) = each(
+    ("2 ELATION", "2 ELATION"),
+    (". ELATION", "ELATION"),
+    ("X 2. ELATION", "X 2 ELATION"),
+    ("2.", "2"),
+    ("8.1.2027", "8 1 2027"),
+  )
+  expect outline("1. AEINRST\n{line}") == ["AEINRST: {answers}"]
 }
 
 test "a question needs seven letters, in the order that a quiz prints them" {
