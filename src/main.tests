@@ -872,6 +872,15 @@ test "a second --omit adds to the first" with scenarios {
   })
 }
 
+test "a second word list is refused, and nothing is written" with scenarios {
+  with_club(() => {
+    write_file("add.txt", "RETINAE\n")
+    expect run_command("books {inputs} --words add.txt --out out Ada.txt")
+      == refusal(2, "--words can only be given once (see --help)")
+    expect read_file("out/Ada/week-01-quiz.txt") is none
+  })
+}
+
 test "rank and mark don't take --omit" with scenarios {
   with_club(() => {
     write_file("omit.txt", "QUICKLY\n")
