@@ -881,6 +881,38 @@ test "a second word list is refused, and nothing is written" with scenarios {
   })
 }
 
+test "every command takes just one word list and one tile set, however they're given"
+    with scenarios {
+  with_club(() => {
+    write_file("sheet", "Week 1 quiz for Ada\n1. CIKLQUY\n")
+    command = each("rank", "mark sheet", "books --out out Ada.txt")
+    option = each("words", "tiles")
+    for again in ["--{option} {option}", "--{option}={option}", "--{option} gone"] {
+      for line in [
+        "{command} {inputs} {again}",
+        "{again} {command} {inputs}",
+        "{inputs} {again} {command}",
+      ] {
+        expect run_command(line) == refusal(2, "--{option} can only be given once (see --help)")
+      }
+    }
+
+    expect read_file("out/Ada/week-01-quiz.txt") is none
+    expect run_command("{command} {inputs}").exit_code == 0
+  })
+}
+
+test "the last of any other repeated option counts" with scenarios {
+  with_club(() => {
+    expect run_command("rank {inputs} --top 1 --top 2") == run_command("rank {inputs} --top 2")
+    expect run_command(
+      "books {inputs} --weeks 2 --weeks 1 --out first --out last Bola.txt"
+    ).exit_code == 0
+    expect read_file("last/Bola/week-01-quiz.txt") is not none
+    expect read_file("last/Bola/week-02-quiz.txt") is none
+  })
+}
+
 test "rank and mark don't take --omit" with scenarios {
   with_club(() => {
     write_file("omit.txt", "QUICKLY\n")
