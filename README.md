@@ -70,6 +70,8 @@ The input files are UTF-8 text. Case doesn't matter, and `#` starts a comment in
 | `--omit` | a word to leave out. The file may be empty |
 | a player's, such as Ada.txt | a word that the player knows, or a result such as `week 1 missed ELATION`. The file's name is the player's |
 
+A second `--words` or `--tiles` is refused, so join two word lists into one file.
+
 It exits with 1 for a mistake in a file, 2 for a wrong option or a file that can't be read, and 3 if
 it can't write its output, or 141 if whatever was reading it has gone. The summary is printed after
 the books are saved, so they're still there if only the summary is lost.

@@ -209,7 +209,20 @@ fn print(text: Str) {
   }
 }
 
+// `cli.read` can only refuse every repeat or none, and if these options were lists, its help would
+// say that they can be repeated. So they're counted here. Up to `--`, it has already refused any
+// value or operand that looks like an option.
+fn refuse_repeat(option: Str) {
+  args = Env.args()
+  before_dashes = args[..args.find_where(arg => arg == "--") else args.size]
+  if before_dashes.count(arg => arg.cut('=').0 == option) > 1 {
+    fail Failure.bad_option("{option} can only be given once")
+  }
+}
+
 fn run(options: Options) {
+  refuse_repeat("--words")
+  refuse_repeat("--tiles")
   bag = read_tiles(options.tiles)
   list = read_words(options.words, bag)
   match options.command {

@@ -876,7 +876,7 @@ test "a second word list is refused, and nothing is written" with scenarios {
   with_club(() => {
     write_file("add.txt", "RETINAE\n")
     expect run_command("books {inputs} --words add.txt --out out Ada.txt")
-      == refusal(2, "--words can only be given once (see --help)")
+      == refusal(2, "--words can only be given once")
     expect read_file("out/Ada/week-01-quiz.txt") is none
   })
 }
@@ -893,12 +893,19 @@ test "every command takes just one word list and one tile set, however they're g
         "{again} {command} {inputs}",
         "{inputs} {again} {command}",
       ] {
-        expect run_command(line) == refusal(2, "--{option} can only be given once (see --help)")
+        expect run_command(line) == refusal(2, "--{option} can only be given once")
       }
     }
 
     expect read_file("out/Ada/week-01-quiz.txt") is none
     expect run_command("{command} {inputs}").exit_code == 0
+  })
+}
+
+test "a file that's named like an option isn't a second use of it" with scenarios {
+  with_club(() => {
+    write_file("--words", "")
+    expect run_command("books {inputs} --out=--tiles -- --words").exit_code == 0
   })
 }
 
