@@ -549,6 +549,16 @@ test "a sheet from books is marked in full, whichever words are typed in or dele
   })
 }
 
+test "mark takes the sheets of a player whose name is just a space" with scenarios {
+  with_club(() => {
+    write_file(" .txt", "")
+    expect run_command("books {inputs} --stems 1 --out out ' .txt'").exit_code == 0
+    marked = run_command("mark {inputs} 'out/ /week-01-answers.txt'")
+    expect marked.stderr == ""
+    expect marked.stdout.starts_with("# Week 1 for  : 6 of 6\n")
+  })
+}
+
 test "the coach hears of a malformed result, and of one for an unlisted word" with scenarios {
   with_tool(() => {
     write_file("Ada.txt", "week 1 wrong RETAINS\n")
