@@ -559,6 +559,33 @@ test "mark takes the sheets of a player whose name is just a space" with scenari
   })
 }
 
+const name_parts: List<Text> = [
+  "Ada",
+  " ",
+  "\u{a0}",
+  "\u{200b}",
+  "\u{2028}",
+  "#",
+  "1. AEINRST",
+  "Score a point for each word, out of 9",
+]
+
+type NamePart = Int where 0 <= it < name_parts.size
+type Name = List<NamePart> where 1 <= it.size <= 3
+
+test "whatever name books takes, mark takes that player's sheets" (parts: Name) with scenarios {
+  name = parts.map(part => name_parts[part]).join("")
+  with_club(() => {
+    write_file("team/{name}.txt", "")
+    written = run_command("books {inputs} --stems 1 --weeks 1 --out out 'team/{name}.txt'")
+    expect written.exit_code == if name.contains("\u{2028}") { 1 } else { 0 }
+    if written.exit_code != 0 { return }
+    for kind in ["quiz", "answers"] {
+      expect run_command("mark {inputs} 'out/{name}/week-01-{kind}.txt'").exit_code == 0
+    }
+  })
+}
+
 test "the coach hears of a malformed result, and of one for an unlisted word" with scenarios {
   with_tool(() => {
     write_file("Ada.txt", "week 1 wrong RETAINS\n")
