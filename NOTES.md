@@ -22,6 +22,8 @@ None.
 11. I'm warned of every answer sheet that has an omitted word, with all of those words, and of no
     other sheet.
 12. An answer sheet that has lost a question is refused, and never marked in part.
+13. A quiz or answer sheet that `books` wrote is never refused by `mark` with the same word list,
+    whichever of its words I've typed in or deleted.
 
 ## Other rules that a user would notice
 - A handful counts once if it can spell the group, however many ways its blanks can do that.

@@ -555,7 +555,7 @@ test "mark takes the sheets of a player whose name is just a space" with scenari
     expect run_command("books {inputs} --stems 1 --out out ' .txt'").exit_code == 0
     marked = run_command("mark {inputs} 'out/ /week-01-answers.txt'")
     expect marked.stderr == ""
-    expect marked.stdout.starts_with("# Week 1 for  : 6 of 6\n")
+    expect marked.stdout.starts_with("# Week 1 for : 6 of 6\n")
   })
 }
 

@@ -88,9 +88,10 @@ fn parse_heading(line: Str) -> Heading? {
   }
 
   ["WEEK", digits, "QUIZ" | "ANSWERS", "FOR"] = opening else return none
-  player = unicode.trim(rest)
-  if player.is_empty() { return none }
-  Heading { week: try results.parse_week(digits), player }
+
+  // A name has to follow the space, but a player's file may be named with nothing but spaces.
+  if rest.char_count() < 2 { return none }
+  Heading { week: try results.parse_week(digits), player: unicode.trim(rest) }
 }
 
 // Returns the digits of an answer sheet's total, which may be too many for an Int.
