@@ -1,7 +1,10 @@
 # Notes
 
 ## Open questions about the spec
-None.
+- **Does rule 13 have to hold for tiles that are Korean conjoining jamo?** We say no. Two such
+  letters join into one when they're read side by side, so `mark` may find fewer than seven in a
+  question, and refuse the sheet. Joining is what makes Ẹ one letter however it's typed, and a list
+  of real Korean words is joined into syllables before it's used.
 
 ## Rules that must always hold
 1. A draw count is an exact whole number, and no handful of tiles is counted twice or left out.

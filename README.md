@@ -47,6 +47,9 @@ Build it with `stet build -o tmp/tileword`. Then, in the folder example/:
 - It remembers nothing between runs. To carry on, add what `mark` prints to the player's file, and
   run `books` again with another `--out`. Each player starts the week after their latest result. For
   weeks that weren't marked, add their new-words files, and say where to start with `--first-week`.
+- Nothing checks whose marks you add to a player's file, so look at the name in their first line. To
+  correct a sheet's marks, delete its old lines from the file before you add the new ones. Otherwise
+  the old misses still count.
 - A missed word comes back after a week, two weeks after it's right, and four weeks after it's right
   again. A third right ends its reviews, and a miss starts them again. The booklet ends with a
   Review table, and the quiz asks for those groups too. A run plans as if its own quizzes will all
@@ -123,6 +126,8 @@ Quizzes and marks:
   its reviews, and no other.
 - A quiz answer has every listed word that uses exactly its letters, once each, and no other word.
   That includes omitted words.
+- A player's book lists just the weeks whose answers have an omitted word, each with just those
+  words, in alphabetical order. Printing that list as warnings is only tested.
 - Marking gives one result to each listed word that a question on the sheet spells, and to no other.
   A word is right just when it was read under its own question. Every other answer is listed as not
   accepted. Both lists are alphabetical, with no repeats.
@@ -139,6 +144,9 @@ Quizzes and marks:
 - Which weeks get sheets, that an answer sheet matches its quiz, and that a booklet's tables and
   titles hide the omitted words. A stem's or a group's letters still show if they happen to spell
   an omitted word, as BEGINS does.
+- That the warnings match the saved answer sheets, with a line for each, in order.
+- That an answer sheet which has lost a question is refused, and that a sheet from `books` is marked
+  whichever of its words are typed in or deleted. NOTES.md has one exception, for Korean jamo.
 - That the save overwrites nothing, and that the folder appears whole or not at all, even if the
   power fails or two runs meet.
 
@@ -150,3 +158,6 @@ and checks a year of reviews, with and without 100,000 words omitted.
 ### Checked as it runs
 The options have to be in range. No file outside `--out` can be changed, apart from the save's own
 temporary folder beside it.
+
+Each question that's read is checked for seven letters, in alphabetical order, that spell a listed
+word. It's proved that the check passes just those letters, and that no others are ever marked.

@@ -1,4 +1,6 @@
 # Reviews
+Questions 1 to 17 below are settled. The program has changed for 1, 6, 7, 9, 12 and 14, and stays as
+it was for the others.
 
 ## 2027-01-08, at 2bf5e32 (after `--omit`)
 **No bug found.**
