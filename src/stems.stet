@@ -129,6 +129,7 @@ fn file_under_stems(groups: [Group]) -> Map<List<Char>, List<Extension>> {
 
   var by_letters = Map<List<Char>, List<Extension>>()
   for at, ranked in groups {
+    // No group so far has been left out.
     invariant are_filed(by_letters, groups, at)
     invariant every letters, extensions in by_letters {
       is_filed(letters, extensions, groups)
