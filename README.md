@@ -40,9 +40,9 @@ Build it with `stet build -o tmp/tileword`. Then, in the folder example/:
   numbered line unless it has seven letters, in alphabetical order, that spell a listed word, so it
   refuses a list such as "1. elation toenail". But "1. billowy" is in alphabetical order, and can't
   be told from an unanswered question, so BILLOWY is marked as missed.
-- An answer sheet says "Score a point for each word, out of N". `mark` refuses it unless its
-  questions spell just N listed words, as when a question was deleted or the word list has changed
-  its answers. A sheet without that line, such as a quiz, can't be checked so. If it has lost its
+- An answer sheet says "Score a point for each word, out of N". `mark` refuses it if its
+  questions don't spell just N listed words, as happens when one was deleted or the word list has
+  changed. A sheet without that line, such as a quiz, can't be checked so. If a quiz has lost its
   last question, those words get no result.
 - It remembers nothing between runs. To carry on, add what `mark` prints to the player's file, and
   run `books` again with another `--out`. Each player starts the week after their latest result. For
