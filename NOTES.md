@@ -1,11 +1,5 @@
 # Notes
 
-## Open questions about the spec
-- **Does rule 13 have to hold for tiles that are Korean conjoining jamo?** We say no. Two such
-  letters join into one when they're read side by side, so `mark` may find fewer than seven in a
-  question, and refuse the sheet. Joining is what makes Ẹ one letter however it's typed, and a list
-  of real Korean words is joined into syllables before it's used.
-
 ## Rules that must always hold
 1. A draw count is an exact whole number, and no handful of tiles is counted twice or left out.
 2. A quiz answer has every listed word that uses all of its letters, and no other word. So does a
@@ -26,37 +20,46 @@
     other sheet.
 12. An answer sheet that has lost a question is refused, and never marked in part.
 13. A quiz or answer sheet that `books` wrote is never refused by `mark` with the same word list,
-    whichever of its words I've typed in or deleted.
+    whichever of its words I've typed in or deleted. Tiles that are Korean conjoining jamo are an
+    exception, since two of them join into one letter when they're read side by side.
 
 ## Other rules that a user would notice
-- A handful counts once if it can spell the group, however many ways its blanks can do that.
-- A tile is one character. Ẹ, Ọ and Ṣ work, but GB doesn't.
+### The coach's files
+- A tile is one character. Ẹ, Ọ and Ṣ work, however they're typed, but GB doesn't. In alphabetical
+  order, such letters come after Z.
 - A word with a letter that the tile file doesn't name is refused. Write `Q 0` for a letter that
   only a blank can stand for. Tone marks aren't dropped, so leave them out of the lists.
 - A tile file with no `?` line has no blanks. One that names a tile twice, or has no tiles, is
   refused, and so is an empty word list.
 - A line may end in LF, CR LF, CR or any of Unicode's other line breaks. A comment ends there too.
-- Spaces and invisible characters, such as a byte-order mark, are dropped from both ends of an
-  entry. One inside a word isn't dropped, so that word is refused or, in a player's file, not
-  recognized.
-- A word that's listed twice counts once.
-- A known word that isn't in the word list is ignored, with a warning.
-- A player's name is their file's, less any extension: a last dot with only A to Z or digits after
-  it. So "T. Okon" and "T.Okon.txt" keep the surname, but "T.Okon" doesn't.
+- Spaces and invisible characters, such as a byte-order mark, are dropped from both ends of an entry
+  or a quiz's answer. One inside a word isn't dropped, so a word list with it is refused, and
+  elsewhere that word isn't recognized.
+- A word or a result that's repeated counts once.
+- A line of several words is refused, unless it's a result in a player's file, with a week from 1.
+  WEEK by itself is a word.
+- A known word, a result or an omitted word that isn't in the word list is ignored, with a warning.
+- A player's name leaves out their file's extension: a last dot with only A to Z or digits after it.
+  So "T. Okon" and "T.Okon.txt" keep the surname, but "T.Okon" doesn't.
 - Two players whose names differ only in case are refused. So is a name that isn't UTF-8, or has a
   control character.
+
+### Stems and weeks
 - A group that can't be drawn, such as PIZZAZZ in the English set, is ranked last and never taught.
-- Groups with equal draw counts are ranked alphabetically. Letters such as Ẹ come after Z.
-- A stem is worth the sum of its new words' draw counts. Of two that are worth the same, the one
-  with more new words is first, and then the alphabetically earlier one.
+- Of two stems that are worth the same, the one with more new words is first, and then the
+  alphabetically earlier one.
 - A stem needn't be a word. If it spells any, the booklet shows them as a reminder, and they aren't
   counted as taught.
-- A booklet shows all of a stem's words that aren't omitted, and stars the new ones. The quiz leaves
-  out groups that have no new word, unless they're reviews.
+- A booklet shows all of a stem's words that aren't omitted, and stars the new ones.
 - The same inputs always give the same sheets, and asking for more weeks doesn't change earlier
   ones.
 - A week with no stems and no reviews is skipped, and later weeks keep their numbers. So a player
   may get fewer weeks, or an empty folder. A week with only reviews gets all four sheets.
+- A result for any listed word moves the first week, even if that word can bring no review.
+- A `--first-week` that isn't after every player's results is refused with exit 2, and so is a
+  course whose last week's number would pass 2^63 - 1.
+
+### Saving the books
 - The folder that holds `--out` has to exist, and `--out` can't be `.` or a link. An empty folder is
   replaced by a new one, so a terminal that's in it has to go into it again.
 - A run that's killed may leave a folder .partial-tree-of-NAME beside `--out`. The next run with
@@ -64,50 +67,29 @@
 
 ### Marking
 - The heading is the first line such as "Week 3 quiz for Ada" or "Week 3 answers for Ada", in any
-  case. It comes before question 1. Notes up there are ignored, but a number, a dot and just seven
-  letters is a question even above the heading, so that sheet is refused.
+  case. Notes above it are ignored, but a number, a dot and just seven letters is a question even
+  there.
 - Below the heading, a line that begins with a number, a dot and a letter, spaces aside, is a
-  question. So 8.1.2027 isn't one, and "8. Jan" is. Its letters have to be just seven, in a quiz's
-  order (Ẹ after Z), and spell a listed word, or the sheet is refused.
-- `#` starts no comment on a sheet. A remark is listed as not accepted, and a word in one scores.
-- A sheet with no heading, or whose questions aren't numbered 1, 2, 3 onward, is refused.
+  question. So 8.1.2027 isn't one, and "8. Jan" is.
+- A sheet is refused unless it has a heading and then questions that are numbered 1, 2, 3 onward.
 - An answer sheet's total counts on any line above question 1 but the heading, in any case. If there
   are several, each has to be right.
+- `#` starts no comment on a sheet. A remark is listed as not accepted, and a word in one scores.
 - A word under another question isn't accepted there, even if it also scores under its own.
-- If a sheet has the same letters twice, their words get one result each, and score under either.
-  They count once toward its total.
-- Invisible characters are dropped from both ends of an answer. A control character in a name or an
-  unaccepted answer is printed as U+FFFD.
+- If a sheet has the same letters twice, their words score under either, and count once toward its
+  total.
+- A control character in a name or an unaccepted answer is printed as U+FFFD.
 
-### Results and reviews
-- A line of several words that begins with "week" has to be a result, with a week from 1. WEEK by
-  itself is a known word.
-- A result for an unlisted word is ignored, with a warning, and doesn't move the first week. One for
-  a listed word that can't be drawn, or hasn't seven letters, does, but brings no review.
-- A result that's repeated counts once. A miss outweighs a known word, and a right in the same week.
-- A word with any result isn't new.
-- A word is due one week after its latest miss, two weeks after it's first right in a later week,
-  and four weeks after the second time. A third ends its reviews. It stays due until it's asked, and
-  a right counts even if the word wasn't due.
-- A player starts the week after their latest result. A `--first-week` that isn't after it is
-  refused with exit 2, and so is a course whose last week's number would pass 2^63 - 1.
-- A week reviews the groups that have a due word, except those that its quiz asks for a new word.
-  With `--reviews N`, the N best ranked are kept and the others wait. Reviews never change the stems
-  or the new words.
-- A review shows and asks for anagrams that haven't been taught yet. They're still taught as new
-  later, unless they have a result by then.
-- In planning a week, every word on the run's earlier answer sheets counts as right in that week.
-- Only the booklet's Review table marks due words with !.
+### Reviews
+- A miss outweighs a known word, and a right in the same week.
+- A word stays due until it's asked, and a right counts even if the word wasn't due.
+- Reviews never change the stems or the new words. A review shows and asks for anagrams that haven't
+  been taught yet, and they're still taught as new later, unless they have a result by then.
+- The booklet's Review table marks due words with !.
 
 ### Omitted words
-- The `--omit` file is read as a player's known words are, but has no results. A line of several
-  words is refused, even if it's a result. An unlisted word is ignored, with a warning.
 - If `--omit` is given more than once, the words of all its files are omitted.
-- An omitted word adds nothing to a stem's worth, and isn't counted in the summary or as left to
-  learn.
-- It's gone from a stem's table and title, and from the Review table. A row with no words left goes
-  too, and so do empty brackets. A stem's or a group's letters still show, even if they spell it.
-- Its results still move the first week, but it's never due. A later run that doesn't omit it
-  reviews it as usual.
-- The warnings of answer sheets go to standard error, after the save and before the summary. They're
-  in the summary's order of players, and then by week. Each one's words are alphabetical.
+- An omitted word isn't counted in the summary, or as left to learn.
+- A booklet drops a row whose words are all omitted, and a title's brackets if they'd be empty.
+- The warnings of answer sheets go to standard error, before the summary. They're in the summary's
+  order of players, and then by week.
