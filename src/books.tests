@@ -1,7 +1,7 @@
 // Compares the sheets with a plain model of the rules for reviews and omitted words.
 import random
 import ./results { Outcome }
-import ./samples { english_tiles }
+import ./samples { english_bag, english_list }
 
 // Every group that can be reviewed, by rank.
 const groups: List<(Text, Text)> = [
@@ -39,10 +39,9 @@ fn model_due(word: Str, marks: [Mark]) -> Int? {
 }
 
 fn book_for(lines: [Text], omitted: [Text], schedule: Schedule) -> Book {
-  bag = TileSet.parse(english_tiles)
-  list = WordList.parse(listed.join("\n"), bag)
+  list = english_list(listed.join("\n"))
   player = Player.parse("Ada", lines.join("\n"), list)
-  for_team([Enrollment { player, schedule }], list, bag, Set.of(omitted))[0]
+  for_team([Enrollment { player, schedule }], list, english_bag, Set.of(omitted))[0]
 }
 
 fn Book.text_of(self, week: Int, kind: Str) -> Text {

@@ -1,4 +1,4 @@
-import ./samples { Letter, english_tiles, spell }
+import ./samples { Letter, english_bag, english_tiles, spell }
 
 fn count(tile_file: Str, word: Str) -> Text {
   spelling(TileSet.parse(tile_file), word.char_list()).decimal()
@@ -25,7 +25,7 @@ test "counts that don't fit in 64 bits are exact" {
 }
 
 test "the English set has 16,007,560,800 racks" {
-  expect of_size(TileSet.parse(english_tiles), 7).decimal() == "16007560800"
+  expect of_size(english_bag, 7).decimal() == "16007560800"
 }
 
 type Few = Int where 0 <= it <= 3

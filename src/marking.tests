@@ -1,8 +1,7 @@
-import ./samples { english_tiles }
-import ./tiles { TileSet }
+import ./samples { english_list }
 
 fn report_on(questions: Str) -> Text {
-  list = WordList.parse("TOENAIL\nELATION\nBILLOWY\nPIZZAZZ\nTOILE", TileSet.parse(english_tiles))
+  list = english_list("TOENAIL\nELATION\nBILLOWY\nPIZZAZZ\nTOILE")
   paper = Paper.parse("Week 1 quiz for Ada\n{questions}", list)
   mark(paper, list).report(paper.heading)
 }

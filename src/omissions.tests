@@ -1,9 +1,8 @@
 import ./entries { BadLine }
-import ./samples { english_tiles }
-import ./tiles { TileSet }
+import ./samples { english_list }
 
 fn read_omissions(file: Str) -> Omissions {
-  Omissions.parse(file, WordList.parse("RETAINS\nTEA\nWEEK", TileSet.parse(english_tiles)))
+  Omissions.parse(file, english_list("RETAINS\nTEA\nWEEK"))
 }
 
 test "case, comments and repeats make no difference, and an unlisted word is set aside" {

@@ -1,13 +1,8 @@
 import ./entries { BadLine }
-import ./samples { english_tiles }
-import ./tiles { TileSet }
+import ./samples { english_list }
 
 fn read_player(file: Str) -> Player {
-  Player.parse(
-    "Ada.txt",
-    file,
-    WordList.parse("RETAINS\nTEA\nWEEK\nWEEKS", TileSet.parse(english_tiles)),
-  )
+  Player.parse("Ada.txt", file, english_list("RETAINS\nTEA\nWEEK\nWEEKS"))
 }
 
 test "a word that isn't listed is set aside" {

@@ -1,8 +1,7 @@
-import ./samples { english_tiles }
-import ./tiles { TileSet }
+import ./samples { english_list }
 
 fn outline(listed: [Text], new_words: [Text], seed: Int) -> List<Text> {
-  list = WordList.parse(listed.join("\n"), TileSet.parse(english_tiles))
+  list = english_list(listed.join("\n"))
   set(list, new_words, seed).map(question => {
     "{Text.from_chars(question.letters)}: {question.answers.join(" ")}"
   })

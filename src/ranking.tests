@@ -1,11 +1,10 @@
-import ./samples { english_tiles }
+import ./samples { english_bag, english_list }
 
 test "the likeliest group is first, ties are alphabetical, and the impossible are last" {
-  bag = TileSet.parse(english_tiles)
-  list = WordList.parse("ZZZZ\nCATS\nTEAR\nBATS\nRATE\nTEA", bag)
-  expect rank(list, bag, 4).map(group => group.words.join(" "))
+  list = english_list("ZZZZ\nCATS\nTEAR\nBATS\nRATE\nTEA")
+  expect rank(list, english_bag, 4).map(group => group.words.join(" "))
     == ["RATE TEAR", "BATS", "CATS", "ZZZZ"]
-  expect rank(list, bag, 5).is_empty()
+  expect rank(list, english_bag, 5).is_empty()
 }
 
 fn chance(lucky: u64, all: u64) -> Text { describe_chance(Nat.from_u64(lucky), Nat.from_u64(all)) }

@@ -1,10 +1,7 @@
 import ./players { Player }
-import ./samples { english_tiles }
-import ./tiles { TileSet }
-import ./words { WordList }
+import ./samples { english_bag, english_list }
 
-const bag = TileSet.parse(english_tiles)
-const list = WordList.parse("ELATION\nTOENAIL\nRETAINS\nZANIEST\nQUICKLY\nPIZZAZZ\nTEA", bag)
+const list = english_list("ELATION\nTOENAIL\nRETAINS\nZANIEST\nQUICKLY\nPIZZAZZ\nTEA")
 
 const player_file = """
   week 1 missed QUICKLY
@@ -19,7 +16,7 @@ const player_file = """
 fn outline(week: WeekNumber, new_words: [Text], limit: Int?) -> Text {
   require (limit else 1) >= 1
 
-  ranked = ranking.rank(list, bag, 7)
+  ranked = ranking.rank(list, english_bag, 7)
   backlog = Backlog.new(ranked, Player.parse("Ada", player_file, list).results)
   choice = backlog.choose(week, new_words, limit)
   chosen = choice.reviews.map(review => "{review.rank} {review.due.join(" ")}")
@@ -38,7 +35,7 @@ test "a limit keeps the best ranked, and isn't spent on a group that's asked any
 }
 
 test "the next review is the earliest of a group that can be drawn" {
-  ranked = ranking.rank(list, bag, 7)
+  ranked = ranking.rank(list, english_bag, 7)
   var backlog = Backlog.new(ranked, Player.parse("Ada", player_file, list).results)
   var next: List<i128?> = [backlog.next_review()]
   for week in [4, 6, 10] {

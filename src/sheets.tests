@@ -1,18 +1,16 @@
 import ./players { Player }
-import ./samples { english_tiles }
+import ./samples { english_bag, english_list }
 import ./stems
 import ./weeks { Schedule }
 
-const bag = TileSet.parse(english_tiles)
-
 fn word_list() -> WordList {
   listed = "ANESTRI NASTIER RATINES RETAINS RETINAS SATINET ZANIEST TISANE TENIAS QUICKLY"
-  WordList.parse(listed.replace(" ", "\n"), bag)
+  english_list(listed.replace(" ", "\n"))
 }
 
 fn first_week(list: WordList, player_file: Str, schedule: Schedule) -> Week {
   player = Player.parse("Ada", player_file, list)
-  ranked = ranking.rank(list, bag, 7)
+  ranked = ranking.rank(list, english_bag, 7)
   backlog = reviews.Backlog.new(ranked, player.results)
   weeks.plan(list, stems.find(ranked), player.known, backlog, schedule)[0]
 }
@@ -26,7 +24,7 @@ fn sample_week() -> Week {
 }
 
 test "a booklet shows all of a stem's words, and stars the new ones" {
-  expect booklet("Ada", sample_week(), word_list(), Set(), draws.of_size(bag, 7)) == """
+  expect booklet("Ada", sample_week(), word_list(), Set(), draws.of_size(english_bag, 7)) == """
     Week 3 booklet for Ada
     ======================
     This week has 2 stems and 6 new words.
@@ -87,7 +85,7 @@ test "a booklet ends with its reviews, and the quiz has them among its questions
     """
   week =
     first_week(word_list(), player_file, Schedule { first_week: 3, weeks: 1, stems_per_week: 1 })
-  expect booklet("Ada", week, word_list(), Set(), draws.of_size(bag, 7)).ends_with("""
+  expect booklet("Ada", week, word_list(), Set(), draws.of_size(english_bag, 7)).ends_with("""
     +Y   CIKLQUY     4  1 in 2,070,300  QUICKLY*
 
     Review
@@ -124,13 +122,13 @@ test "however large a group is, every sheet has all of its words" (size: GroupSi
   }
 
   listed = anagrams.first_items(size).sorted()
-  list = WordList.parse(listed.join("\n"), bag)
+  list = english_list(listed.join("\n"))
   schedule = Schedule { first_week: 1, weeks: 1, stems_per_week: 1 }
   week = first_week(list, "", schedule)
   all_starred = listed.map(word => "{word}*")
 
-  expect cells_after("Words", ranking_table(list, bag, 7, none)).last_items(size) == listed
-  expect cells_after("Words", booklet("Ada", week, list, Set(), draws.of_size(bag, 7)))
+  expect cells_after("Words", ranking_table(list, english_bag, 7, none)).last_items(size) == listed
+  expect cells_after("Words", booklet("Ada", week, list, Set(), draws.of_size(english_bag, 7)))
       .last_items(size)
     == all_starred
   expect cells_after("AAAAABC", quiz("Ada", week)).size == size

@@ -1,9 +1,6 @@
-import ./samples { english_tiles }
+import ./samples { english_bag, english_list }
 
-fn stems_of(file: Str) -> List<Stem> {
-  bag = TileSet.parse(english_tiles)
-  find(ranking.rank(WordList.parse(file, bag), bag, 7))
-}
+fn stems_of(file: Str) -> List<Stem> { find(ranking.rank(english_list(file), english_bag, 7)) }
 
 test "a stem has every group that one more tile makes, likeliest first" {
   stem = stems_of("ZANIEST\nRETAINS\nSATINET\nNASTIER\nTISANE\nRETAINER")

@@ -1,12 +1,10 @@
-import ./samples { english_tiles }
+import ./samples { english_bag, english_list }
 import ./stems as stem_finder
-import ./tiles { TileSet }
 
 // Returns each week's number, its new words and the answers to its quiz.
 fn outline(schedule: Schedule) -> List<Text> {
-  bag = TileSet.parse(english_tiles)
-  list = WordList.parse("RETAINS\nNASTIER\nZANIEST\nQUICKLY\nJOURNAL", bag)
-  ranked = ranking.rank(list, bag, 7)
+  list = english_list("RETAINS\nNASTIER\nZANIEST\nQUICKLY\nJOURNAL")
+  ranked = ranking.rank(list, english_bag, 7)
   plan(list, stem_finder.find(ranked), Set.of<Text>(["RETAINS"]), Backlog.new(ranked, []), schedule)
     .map(week => {
       answers = week.questions.flat_map(question => question.answers).sorted()

@@ -1,23 +1,25 @@
 import ./entries { BadLine }
-import ./samples { Letter, english_tiles, spell }
-
-fn list_of(file: Str) -> WordList { WordList.parse(file, TileSet.parse(english_tiles)) }
+import ./samples { Letter, english_list, spell }
 
 test "anagrams are grouped, whatever their case, order or repeats" {
-  list = list_of("tea\nEAT\nteat\nate\nTea\nat\n")
+  list = english_list("tea\nEAT\nteat\nate\nTea\nat\n")
   expect list.anagrams("TAE".char_list()) == ["ATE", "EAT", "TEA"]
   expect list.anagrams("TEE".char_list()).is_empty()
   expect list.alphagrams(3).map(letters => Text.from_chars(letters)) == ["AET"]
 }
 
 test "a word that the tiles have no letter for is refused" {
-  expect list_of("AT\nCAFÉ") fails BadLine {
+  expect english_list("AT\nCAFÉ") fails BadLine {
     number: 2,
     message: "CAFÉ has É, which isn't a letter in the tile set",
   }
 
-  expect list_of("AT EAT") fails BadLine { number: 1, message: "expected one word on the line" }
-  expect list_of(each("A?", "DON'T", "R2")) fails BadLine { number: 1, .. }
+  expect english_list("AT EAT") fails BadLine {
+    number: 1,
+    message: "expected one word on the line",
+  }
+
+  expect english_list(each("A?", "DON'T", "R2")) fails BadLine { number: 1, .. }
 }
 
 test "a dotted letter is one tile" {
@@ -34,5 +36,5 @@ test "agrees with counting each word's letters" (listed: List<[Letter; 3]>, rack
 
   expected.sort()
   expected.dedup()
-  expect list_of(words.join("\n")).anagrams(spell(rack).char_list()) == expected
+  expect english_list(words.join("\n")).anagrams(spell(rack).char_list()) == expected
 }
