@@ -238,7 +238,7 @@ fn report(exit_code: u8, message: Str) -> u8 {
   io.report(exit_code, "tileword: {system.unquoted_line(message)}")
 }
 
-fn main() -> u8 {
+pub fn main() -> u8 {
   // All that's written is one folder, in one all-or-nothing save.
   claim never uses files except [
     io.read_text,

@@ -4,31 +4,10 @@ import server/scenarios {
   CommandResult, check_all_or_nothing, check_concurrent, read_file, run_command, start_command,
   write_file,
 }
-import ./samples { english_tiles }
-
-const word_file = "RETAINS\nNASTIER\nSATINET\nTISANE\nZANIEST\nPIZZAZZ\nQUICKLY\nTEA\nEAT\n"
-const inputs = "--words words --tiles tiles"
-
-fn with_tool(scene: fn()) {
-  scenarios.run(
-    main,
-    autostart: false,
-    files: [
-      ("words", word_file),
-      ("tiles", english_tiles),
-      ("Ada.txt", "retains\n"),
-      ("Bola.txt", ""),
-    ],
-    scene,
-  )
-}
-
-fn refusal(exit_code: Int, message: Str) -> CommandResult {
-  CommandResult { exit_code, stderr: "tileword: {message}\n" }
-}
+import ./end_to_end/tool { club_words, contents, few_words, inputs, refusal, with_word_list }
 
 test "rank lists the seven-letter groups" with scenarios {
-  with_tool(() => {
+  with_word_list(few_words, () => {
     expect run_command("rank {inputs}").stdout == """
       Rank  Letters      Draws  Chance          Words
          1  AEINRST  3,006,072  1 in 5,325      NASTIER RETAINS
@@ -42,7 +21,7 @@ test "rank lists the seven-letter groups" with scenarios {
 }
 
 test "rank takes a length and a number of rows" with scenarios {
-  with_tool(() => {
+  with_word_list(few_words, () => {
     expect run_command("rank {inputs} --length 3").stdout.ends_with("1,143  1 in 141  EAT TEA\n")
     expect run_command("rank {inputs} --top 2").stdout.lines().size == 3
     expect run_command("rank {inputs} --top 9223372036854775807").stdout.lines().size == 6
@@ -52,7 +31,7 @@ test "rank takes a length and a number of rows" with scenarios {
 }
 
 test "a mistake in a file is reported with its place" with scenarios {
-  with_tool(() => {
+  with_word_list(few_words, () => {
     write_file("bad", "A 1\nA 2\n")
     write_file("empty", "# nothing\n")
     expect run_command("rank --words words --tiles bad")
@@ -71,10 +50,8 @@ test "a mistake in a file is reported with its place" with scenarios {
   })
 }
 
-fn contents(path: Str) -> Text { read_file(path) else panic("the file was written") }
-
 test "each player gets their own weekly sheets" with scenarios {
-  with_tool(() => {
+  with_word_list(few_words, () => {
     expect run_command("books {inputs} --out out --weeks 2 --stems 1 Ada.txt Bola.txt")
       == CommandResult {
         stdout: "Ada: 2 weeks, 2 stems, 4 new words\nBola: 2 weeks, 2 stems, 5 new words\n",
@@ -89,7 +66,7 @@ test "each player gets their own weekly sheets" with scenarios {
 }
 
 test "adding a week's new words to a player's file carries on with the next week" with scenarios {
-  with_tool(() => {
+  with_word_list(few_words, () => {
     expect run_command("books {inputs} --out first --stems 1 Ada.txt").stdout
       == "Ada: 2 weeks, 2 stems, 4 new words (all that are left to learn)\n"
     write_file("Ada.txt", contents("Ada.txt") + contents("first/Ada/week-01-new-words.txt"))
@@ -108,7 +85,7 @@ fn write_thirteen_lessons() {
 }
 
 test "a course is 4 weeks of 3 stems, and the coach hears if the last is short" with scenarios {
-  with_tool(() => {
+  with_word_list(few_words, () => {
     write_thirteen_lessons()
     expect run_command("books {inputs} --out usual Bola.txt").stdout
       == "Bola: 4 weeks, 12 stems, 12 new words\n"
@@ -118,7 +95,7 @@ test "a course is 4 weeks of 3 stems, and the coach hears if the last is short" 
 }
 
 test "a week's questions are in the same order when a later run writes it again" with scenarios {
-  with_tool(() => {
+  with_word_list(few_words, () => {
     write_thirteen_lessons()
     expect run_command("books {inputs} --out first --stems 6 Bola.txt").exit_code == 0
     write_file("Bola.txt", contents("first/Bola/week-01-new-words.txt"))
@@ -128,9 +105,8 @@ test "a week's questions are in the same order when a later run writes it again"
 }
 
 test "a dotted letter is the same tile in every file, however it was typed" with scenarios {
-  with_tool(() => {
+  with_word_list("ẹjalaro\nOLAJE\u{323}RA\nejalaro\n", () => {
     write_file("tiles", "A 9\nE 5\ne\u{323} 4\nJ 2\nL 4\nO 3\nR 4\n")
-    write_file("words", "ẹjalaro\nOLAJE\u{323}RA\nejalaro\n")
     write_file("Ada.txt", "e\u{323}jalaro\n")
     expect run_command("books {inputs} --out first Ada.txt")
       == CommandResult { stdout: "Ada: 1 week, 1 stem, 2 new words (all that are left to learn)\n" }
@@ -143,8 +119,7 @@ test "a dotted letter is the same tile in every file, however it was typed" with
 }
 
 test "a comment hides no more than its line, in files whose lines end in CR" with scenarios {
-  with_tool(() => {
-    write_file("words", "RETAINS  # common\rNASTIER\r")
+  with_word_list("RETAINS  # common\rNASTIER\r", () => {
     write_file("Ada.txt", "# The words that Ada knows.\rretains\r")
     expect run_command("books {inputs} --out out Ada.txt").exit_code == 0
     expect contents("out/Ada/week-01-answers.txt").ends_with("AEINRST  NASTIER*  RETAINS\n")
@@ -152,7 +127,7 @@ test "a comment hides no more than its line, in files whose lines end in CR" wit
 }
 
 test "files that each begin with a byte-order mark can be joined" with scenarios {
-  with_tool(() => {
+  with_word_list(few_words, () => {
     write_file("Ada.txt", "\u{feff}retains\n\u{feff}nastier\n")
     write_file("words", each("RETAINS\nNASTIER\n", "\u{feff}RETAINS\n\u{feff}NASTIER\n"))
     expect run_command("books {inputs} --out out Ada.txt")
@@ -161,8 +136,8 @@ test "files that each begin with a byte-order mark can be joined" with scenarios
 }
 
 test "the coach hears of an unlisted word, and of a player who knows everything" with scenarios {
-  with_tool(() => {
-    write_file("Ada.txt", "retians\n{word_file}")
+  with_word_list(few_words, () => {
+    write_file("Ada.txt", "retians\n{few_words}")
     expect run_command("books {inputs} --out out Ada.txt") == CommandResult {
       stdout: "Ada: no seven-letter words to learn\n",
       stderr: "tileword: Ada.txt:1: ignoring RETIANS, which isn't in the word list\n",
@@ -171,7 +146,7 @@ test "the coach hears of an unlisted word, and of a player who knows everything"
 }
 
 test "a dot in a player's name isn't taken for an extension" with scenarios {
-  with_tool(() => {
+  with_word_list(few_words, () => {
     write_file("Mr. Okon", "")
     write_file("Mr. Bello", "")
     expect run_command("books {inputs} --out out 'Mr. Okon' 'Mr. Bello'").stderr == ""
@@ -180,7 +155,7 @@ test "a dot in a player's name isn't taken for an extension" with scenarios {
 }
 
 test "the coach is told when a player's file has a name that isn't UTF-8" with scenarios {
-  with_tool(() => {
+  with_word_list(few_words, () => {
     name = system.decode_file_name(concat(["Ad", [0xe9], ".txt"]))
     write_file(name, "")
     expect run_command("books {inputs} --out out {name}")
@@ -189,7 +164,7 @@ test "the coach is told when a player's file has a name that isn't UTF-8" with s
 }
 
 test "nothing is written if one player can't have a book" with scenarios {
-  with_tool(() => {
+  with_word_list(few_words, () => {
     write_file("ADA.old", "")
     write_file("A\tB", "")
     expect run_command("books {inputs} --out out Ada.txt ADA.old")
@@ -209,10 +184,10 @@ test "nothing is written if one player can't have a book" with scenarios {
 }
 
 test "neither an input nor an earlier run's books are replaced" with scenarios {
-  with_tool(() => {
+  with_word_list(few_words, () => {
     expect run_command("books {inputs} --out words Ada.txt")
       == refusal(3, "can't create words: it already exists")
-    expect contents("words") == word_file
+    expect contents("words") == few_words
 
     expect run_command("books {inputs} --out out Ada.txt").exit_code == 0
     before = contents("out/Ada/week-01-quiz.txt")
@@ -223,7 +198,7 @@ test "neither an input nor an earlier run's books are replaced" with scenarios {
 }
 
 test "a folder that has any file in it is left as it was" with scenarios {
-  with_tool(() => {
+  with_word_list(few_words, () => {
     path = each("team/Chidi.txt", "team/.notes", "team/Ada/week-01-quiz.txt")
     write_file(path, "quickly\n")
     expect run_command("books {inputs} --out team Ada.txt {path}")
@@ -234,41 +209,29 @@ test "a folder that has any file in it is left as it was" with scenarios {
 }
 
 test "whatever fails, there are all of the books or none" with scenarios {
-  with_tool(() => check_all_or_nothing("books {inputs} --out out Ada.txt Bola.txt"))
+  with_word_list(few_words, () => check_all_or_nothing("books {inputs} --out out Ada.txt Bola.txt"))
 }
 
 test "two runs into one folder don't mix their books" with scenarios {
-  with_tool(
+  with_word_list(
+    few_words,
     () => check_concurrent(
       "books {inputs} --out out Ada.txt",
       "books {inputs} --out out --stems 1 Ada.txt Bola.txt",
-    )
+    ),
   )
 }
 
 test "a reader that goes away ends the tool with 141" with scenarios {
-  with_tool(() => {
+  with_word_list(few_words, () => {
     process = start_command("rank {inputs}")
     process.close_output()
     expect process.wait_for_exit(1m) == 141
   })
 }
 
-const club_words = """
-  BILLOWY\nELATION\nNASTIER\nOUTLINE\nPIZZAZZ\nQUICKLY\nRETAIN
-  RETAINS\nRETINAS\nSTAINER\nSTEARIN\nTOENAIL\nTRAINED\nZANIEST
-
-  """
-
-fn with_club(scene: fn()) {
-  with_tool(() => {
-    write_file("words", club_words)
-    scene()
-  })
-}
-
 test "mark reads a quiz with the player's words typed in" with scenarios {
-  with_club(() => {
+  with_word_list(club_words, () => {
     write_file(
       "quiz.txt",
       """
@@ -302,7 +265,7 @@ test "mark reads a quiz with the player's words typed in" with scenarios {
 }
 
 test "mark reads answers that are punctuated" with scenarios {
-  with_club(() => {
+  with_word_list(club_words, () => {
     write_file(
       "quiz.txt",
       """
@@ -336,7 +299,7 @@ test "mark reads answers that are punctuated" with scenarios {
 }
 
 test "mark reads an answer sheet with the missed words deleted" with scenarios {
-  with_tool(() => {
+  with_word_list(few_words, () => {
     expect run_command("books {inputs} --out out --stems 1 Ada.txt").exit_code == 0
     write_file("sheet", contents("out/Ada/week-01-answers.txt").replace("NASTIER", ""))
     expect run_command("mark {inputs} sheet").stdout == """
@@ -351,7 +314,7 @@ test "mark reads an answer sheet with the missed words deleted" with scenarios {
 }
 
 test "mark refuses a sheet with no heading, no questions or a question left out" with scenarios {
-  with_club(() => {
+  with_word_list(club_words, () => {
     write_file(
       "answers.txt",
       """
@@ -375,7 +338,7 @@ test "mark refuses a sheet with no heading, no questions or a question left out"
 }
 
 test "mark refuses answers that are written as a numbered list" with scenarios {
-  with_club(() => {
+  with_word_list(club_words, () => {
     write_file("list.txt", "Week 2 quiz for Ada\n1. elation toenail\n2. trained\n")
     expect run_command("mark {inputs} list.txt")
       == refusal(1, "list.txt:2: expected a question's seven letters, in alphabetical order")
@@ -383,7 +346,7 @@ test "mark refuses answers that are written as a numbered list" with scenarios {
 }
 
 test "mark refuses a last question whose letters are damaged" with scenarios {
-  with_club(() => {
+  with_word_list(club_words, () => {
     (line, message) = each(
       ("2.  BILLOWYbillowy", "expected a question's seven letters, in alphabetical order"),
       ("2.  AEINRSX  retains", "AEINRSX doesn't spell a word in the word list"),
@@ -409,7 +372,7 @@ test "a numbered line is marked as a question that a quiz could ask, or is refus
   var rng = random.new(seed)
   groups: List<Text> = ["AEILNOT", "BILLOWY", "CIKLQUY"]
   spaces: List<Text> = ["", " ", "\t ", "\u{a0}", "\u{200b}"]
-  with_club(() => {
+  with_word_list(club_words, () => {
     for _ in 0..10 {
       var letters = groups[rng.below(groups.size)].char_list()
       at = rng.below(letters.size)
@@ -439,7 +402,7 @@ test "a numbered line is marked as a question that a quiz could ask, or is refus
 
 test "mark refuses an answer sheet without its last question, but not without its word"
     with scenarios {
-  with_club(() => {
+  with_word_list(club_words, () => {
     sheet = """
       Week 3 answers for Ada
       ======================
@@ -482,7 +445,7 @@ fn drawn_answers(edit rng: random.Rng) -> Text {
 }
 
 test "an answer sheet is marked just when it has all of its questions" (seed: Int) with scenarios {
-  with_club(() => {
+  with_word_list(club_words, () => {
     var rng = random.new(seed)
     (top, some(rows)) = drawn_answers(edit rng).cut_text("\n\n") else panic("it has a gap")
     questions = rows.replace("\n ", " ").lines().map(row => "{row[2..]}")
@@ -512,7 +475,7 @@ test "an answer sheet is marked just when it has all of its questions" (seed: In
 
 test "a sheet from books is marked in full, whichever words are typed in or deleted" (seed: Int)
     with scenarios {
-  with_club(() => {
+  with_word_list(club_words, () => {
     var rng = random.new(seed)
     answers = drawn_answers(edit rng)
     var typed = contents("out/Ada/week-01-quiz.txt"), edited = "", right = List<Text>(), total = 0
@@ -550,7 +513,7 @@ test "a sheet from books is marked in full, whichever words are typed in or dele
 }
 
 test "mark takes the sheets of a player whose name is just a space" with scenarios {
-  with_club(() => {
+  with_word_list(club_words, () => {
     write_file(" .txt", "")
     expect run_command("books {inputs} --stems 1 --out out ' .txt'").exit_code == 0
     marked = run_command("mark {inputs} 'out/ /week-01-answers.txt'")
@@ -575,7 +538,7 @@ type Name = List<NamePart> where 1 <= it.size <= 3
 
 test "whatever name books takes, mark takes that player's sheets" (parts: Name) with scenarios {
   name = parts.map(part => name_parts[part]).join("")
-  with_club(() => {
+  with_word_list(club_words, () => {
     write_file("team/{name}.txt", "")
     written = run_command("books {inputs} --stems 1 --weeks 1 --out out 'team/{name}.txt'")
     expect written.exit_code == if name.contains("\u{2028}") { 1 } else { 0 }
@@ -587,14 +550,14 @@ test "whatever name books takes, mark takes that player's sheets" (parts: Name) 
 }
 
 test "the coach hears of a malformed result, and of one for an unlisted word" with scenarios {
-  with_tool(() => {
+  with_word_list(few_words, () => {
     write_file("Ada.txt", "week 1 wrong RETAINS\n")
     expect run_command("books {inputs} --out out Ada.txt") == refusal(
       1,
       "Ada.txt:1: expected a result such as week 1 right RETAINS, or week 2 missed RETAINS",
     )
 
-    write_file("Ada.txt", "{word_file}week 1 missed RETIANS\n")
+    write_file("Ada.txt", "{few_words}week 1 missed RETIANS\n")
     expect run_command("books {inputs} --out out Ada.txt") == CommandResult {
       stdout: "Ada: no seven-letter words to learn\n",
       stderr: "tileword: Ada.txt:10: ignoring RETIANS, which isn't in the word list\n",
@@ -603,7 +566,7 @@ test "the coach hears of a malformed result, and of one for an unlisted word" wi
 }
 
 test "each player starts the week after their latest result for a listed word" with scenarios {
-  with_tool(() => {
+  with_word_list(few_words, () => {
     write_file(
       "Ada.txt",
       "week 2 right RETAINS\nweek 6 right TEA\nweek 1 right EAT\nweek 9 right AET",
@@ -620,7 +583,7 @@ test "each player starts the week after their latest result for a listed word" w
 }
 
 test "a player is named if their weeks can't follow their results" with scenarios {
-  with_tool(() => {
+  with_word_list(few_words, () => {
     write_file("Ada.txt", "week 9223372036854775806 right TEA")
     expect run_command("books {inputs} --out out --first-week 5 Ada.txt")
       == refusal(2, "--first-week has to be after week 9223372036854775806, when Ada has a result")
@@ -631,7 +594,7 @@ test "a player is named if their weeks can't follow their results" with scenario
 }
 
 test "reviews go on after the stems run out, and skipped weeks keep their numbers" with scenarios {
-  with_club(() => {
+  with_word_list(club_words, () => {
     write_file(
       "Chidi.txt",
       club_words + """
@@ -668,7 +631,7 @@ test "reviews go on after the stems run out, and skipped weeks keep their number
 }
 
 test "the coach hears when the next review is, if there's no week to write" with scenarios {
-  with_club(() => {
+  with_word_list(club_words, () => {
     write_file(
       "Efe.txt",
       "{club_words}Week 5 RIGHT trained\nweek 2 missed TRAINED\nweek 3 right TRAINED\n",
@@ -690,7 +653,7 @@ test "the coach hears when the next review is, if there's no week to write" with
 }
 
 test "--reviews keeps the best ranked groups, and the others wait" with scenarios {
-  with_club(() => {
+  with_word_list(club_words, () => {
     write_file(
       "Ada.txt",
       """
@@ -722,7 +685,7 @@ test "--reviews keeps the best ranked groups, and the others wait" with scenario
 }
 
 test "the marks for a quiz can be added to the player's file as they are" with scenarios {
-  with_tool(() => {
+  with_word_list(few_words, () => {
     write_file("Ada.txt", "retains")
     expect run_command("books {inputs} --weeks 1 --out first Ada.txt").exit_code == 0
     write_file("sheet", contents("first/Ada/week-01-answers.txt").replace("ZANIEST", "ZANIETS"))
@@ -738,7 +701,7 @@ test "the marks for a quiz can be added to the player's file as they are" with s
 }
 
 test "an omitted word isn't taught, or counted in the summary" with scenarios {
-  with_club(() => {
+  with_word_list(club_words, () => {
     write_file("omit.txt", "# for the school team\ntrained\nTRAINED\nRetain  # six letters\n")
     write_file("Ada.txt", "# nothing yet\n")
     expect run_command("books {inputs} --omit omit.txt --weeks 1 --stems 1 --out out Ada.txt")
@@ -757,7 +720,7 @@ test "an omitted word isn't taught, or counted in the summary" with scenarios {
 }
 
 test "words are omitted for every player, and the coach hears of an unlisted one" with scenarios {
-  with_club(() => {
+  with_word_list(club_words, () => {
     write_file("omit.txt", "ELATION\nTOENAIL\nZANIETS\nBILLOWY\n")
     write_file("Ada.txt", "# nothing yet\n")
     write_file("Bola.txt", "RETAINS\nOUTLINE\nBILLOWY\n")
@@ -771,7 +734,7 @@ test "words are omitted for every player, and the coach hears of an unlisted one
 }
 
 test "an omitted word's miss moves the first week, but it isn't due while omitted" with scenarios {
-  with_club(() => {
+  with_word_list(club_words, () => {
     write_file("omit.txt", "QUICKLY\n")
     write_file("Chidi.txt", "{club_words}week 2 missed BILLOWY\nweek 4 missed QUICKLY\n")
     write_file("Dayo.txt", "{club_words}week 1 missed QUICKLY\n")
@@ -792,8 +755,7 @@ test "an omitted word's miss moves the first week, but it isn't due while omitte
 }
 
 test "a quiz answer is still complete when one of its words is omitted" with scenarios {
-  with_club(() => {
-    write_file("words", "ELATION\nTOENAIL\n")
+  with_word_list("ELATION\nTOENAIL\n", () => {
     write_file("omit.txt", "TOENAIL\n")
     expect run_command("books {inputs} --omit omit.txt --out out Bola.txt").stdout
       == "Bola: 1 week, 1 stem, 1 new word (all that are left to learn)\n"
@@ -806,7 +768,7 @@ test "a quiz answer is still complete when one of its words is omitted" with sce
 }
 
 test "the coach is told which answer sheet shows an omitted word" with scenarios {
-  with_club(() => {
+  with_word_list(club_words, () => {
     write_file("omit.txt", "STAINER\nQUICKLY\nRETINAS\n")
     write_file("Ada.txt", "# nothing yet\n")
     expect run_command("books {inputs} --omit omit.txt --weeks 1 --stems 1 --out out Ada.txt")
@@ -824,7 +786,7 @@ test "the warnings name just the answer sheets that have omitted words, and all 
   listed = club_words.words().list()
   omitted = listed.filter(_ => rng.below(3) == 0)
   team = ["Bola", "Ada"]
-  with_club(() => {
+  with_word_list(club_words, () => {
     write_file("omit.txt", omitted.reversed().join("\n"))
     for name in team {
       write_file(
@@ -861,7 +823,7 @@ test "the warnings name just the answer sheets that have omitted words, and all 
 }
 
 test "there's no warning of a sheet that wasn't saved" with scenarios {
-  with_club(() => {
+  with_word_list(club_words, () => {
     write_file("omit.txt", "RETINAS\n")
     expect run_command("books {inputs} --omit omit.txt --out words Bola.txt")
       == refusal(3, "can't create words: it already exists")
@@ -869,7 +831,7 @@ test "there's no warning of a sheet that wasn't saved" with scenarios {
 }
 
 test "a file with no words to omit changes nothing" with scenarios {
-  with_club(() => {
+  with_word_list(club_words, () => {
     write_file("omit.txt", each("", "# none yet\n"))
     write_file("Ada.txt", "# nothing yet\n")
     summary = CommandResult {
@@ -888,7 +850,7 @@ test "a file with no words to omit changes nothing" with scenarios {
 }
 
 test "nothing is written if the words to omit can't be read" with scenarios {
-  with_club(() => {
+  with_word_list(club_words, () => {
     write_file("Ada.txt", "OUTLINE\n")
     expect run_command("books {inputs} --omit omit.txt --out out Ada.txt")
       == refusal(2, "omit.txt: no such file or folder")
@@ -900,8 +862,7 @@ test "nothing is written if the words to omit can't be read" with scenarios {
 }
 
 test "a second --omit adds to the first" with scenarios {
-  with_club(() => {
-    write_file("words", "BILLOWY\nOUTLINE\nQUICKLY\n")
+  with_word_list("BILLOWY\nOUTLINE\nQUICKLY\n", () => {
     write_file("first", "QUICKLY\n")
     write_file("second", "OUTLINE\n")
     expect run_command("books {inputs} --omit first --omit second --out out Bola.txt").stderr == ""
@@ -910,7 +871,7 @@ test "a second --omit adds to the first" with scenarios {
 }
 
 test "a second word list is refused, and nothing is written" with scenarios {
-  with_club(() => {
+  with_word_list(club_words, () => {
     write_file("add.txt", "RETINAE\n")
     expect run_command("books {inputs} --words add.txt --out out Ada.txt")
       == refusal(2, "--words can only be given once")
@@ -920,7 +881,7 @@ test "a second word list is refused, and nothing is written" with scenarios {
 
 test "every command takes just one word list and one tile set, however they're given"
     with scenarios {
-  with_club(() => {
+  with_word_list(club_words, () => {
     write_file("sheet", "Week 1 quiz for Ada\n1. CIKLQUY\n")
     command = each("rank", "mark sheet", "books --out out Ada.txt")
     option = each("words", "tiles")
@@ -940,14 +901,14 @@ test "every command takes just one word list and one tile set, however they're g
 }
 
 test "a file that's named like an option isn't a second use of it" with scenarios {
-  with_club(() => {
+  with_word_list(club_words, () => {
     write_file("--words", "")
     expect run_command("books {inputs} --out=--tiles -- --words").exit_code == 0
   })
 }
 
 test "the last of any other repeated option counts" with scenarios {
-  with_club(() => {
+  with_word_list(club_words, () => {
     expect run_command("rank {inputs} --top 1 --top 2") == run_command("rank {inputs} --top 2")
     expect run_command(
       "books {inputs} --weeks 2 --weeks 1 --out first --out last Bola.txt"
@@ -958,7 +919,7 @@ test "the last of any other repeated option counts" with scenarios {
 }
 
 test "rank and mark don't take --omit" with scenarios {
-  with_club(() => {
+  with_word_list(club_words, () => {
     write_file("omit.txt", "QUICKLY\n")
     write_file("sheet", "Week 1 quiz for Ada\n1. CIKLQUY\n")
     command = each("rank", "mark sheet")
@@ -968,8 +929,7 @@ test "rank and mark don't take --omit" with scenarios {
 }
 
 test "a stem's title loses its omitted words, and then its brackets" with scenarios {
-  with_club(() => {
-    write_file("words", "{club_words}RETINA\n")
+  with_word_list("{club_words}RETINA\n", () => {
     (omitted, title) = each(
       ("", "Stem AEINRT (RETAIN, RETINA)"),
       ("RETAIN", "Stem AEINRT (RETINA)"),
@@ -982,10 +942,9 @@ test "a stem's title loses its omitted words, and then its brackets" with scenar
 }
 
 test "a booklet's tables lose omitted words and empty rows, but keep their ranks" with scenarios {
-  with_club(() => {
+  with_word_list("{club_words}DESTAIN\n", () => {
     write_file("omit.txt", "RETINAS\nTRAINED\nTOENAIL\nOUTLINE\nZANIEST\n")
     write_file("Ada.txt", "week 1 missed ELATION\nweek 1 missed TOENAIL\nweek 1 missed OUTLINE\n")
-    write_file("words", "{club_words}DESTAIN\n")
     expect run_command("books {inputs} --omit omit.txt --stems 1 --out out Ada.txt").exit_code == 0
     expect contents("out/Ada/week-02-booklet.txt").ends_with("""
       Stem AEINST: 5 new words
