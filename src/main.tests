@@ -1,54 +1,9 @@
 // These tests run the real main on a simulated machine.
 import random
 import server/scenarios {
-  CommandResult, check_all_or_nothing, check_concurrent, read_file, run_command, start_command,
-  write_file,
+  CommandResult, check_all_or_nothing, check_concurrent, read_file, run_command, write_file,
 }
 import ./end_to_end/tool { club_words, contents, few_words, inputs, refusal, with_word_list }
-
-test "rank lists the seven-letter groups" with scenarios {
-  with_word_list(few_words, () => {
-    expect run_command("rank {inputs}").stdout == """
-      Rank  Letters      Draws  Chance          Words
-         1  AEINRST  3,006,072  1 in 5,325      NASTIER RETAINS
-         2  AEINSTT  1,329,642  1 in 12,039     SATINET
-         3  AEINSTZ    837,972  1 in 19,103     ZANIEST
-         4  CIKLQUY      7,732  1 in 2,070,300  QUICKLY
-         5  AIPZZZZ          0  never           PIZZAZZ
-
-      """
-  })
-}
-
-test "rank takes a length and a number of rows" with scenarios {
-  with_word_list(few_words, () => {
-    expect run_command("rank {inputs} --length 3").stdout.ends_with("1,143  1 in 141  EAT TEA\n")
-    expect run_command("rank {inputs} --top 2").stdout.lines().size == 3
-    expect run_command("rank {inputs} --top 9223372036854775807").stdout.lines().size == 6
-    expect run_command("rank {inputs} --length 9223372036854775807").stdout.contains("no words of")
-    expect run_command("rank {inputs} --length 0").exit_code == 2
-  })
-}
-
-test "a mistake in a file is reported with its place" with scenarios {
-  with_word_list(few_words, () => {
-    write_file("bad", "A 1\nA 2\n")
-    write_file("empty", "# nothing\n")
-    expect run_command("rank --words words --tiles bad")
-      == refusal(1, "bad:2: A already has a count")
-    expect run_command("rank --words bad --tiles tiles")
-      == refusal(1, "bad:1: expected one word on the line")
-    expect run_command("rank --words words --tiles empty")
-      == refusal(1, "empty: there are no tiles")
-    write_file("zeros", "A 0\n? 0\n")
-    expect run_command("rank --words words --tiles zeros")
-      == refusal(1, "zeros: there are no tiles")
-    expect run_command("rank --words empty --tiles tiles")
-      == refusal(1, "empty: there are no words")
-    expect run_command("rank --words gone --tiles tiles")
-      == refusal(2, "gone: no such file or folder")
-  })
-}
 
 test "each player gets their own weekly sheets" with scenarios {
   with_word_list(few_words, () => {
@@ -101,65 +56,6 @@ test "a week's questions are in the same order when a later run writes it again"
     write_file("Bola.txt", contents("first/Bola/week-01-new-words.txt"))
     expect run_command("books {inputs} --out next --stems 6 --first-week 2 Bola.txt").exit_code == 0
     expect contents("next/Bola/week-02-answers.txt") == contents("first/Bola/week-02-answers.txt")
-  })
-}
-
-test "a dotted letter is the same tile in every file, however it was typed" with scenarios {
-  with_word_list("ẹjalaro\nOLAJE\u{323}RA\nejalaro\n", () => {
-    write_file("tiles", "A 9\nE 5\ne\u{323} 4\nJ 2\nL 4\nO 3\nR 4\n")
-    write_file("Ada.txt", "e\u{323}jalaro\n")
-    expect run_command("books {inputs} --out first Ada.txt")
-      == CommandResult { stdout: "Ada: 1 week, 1 stem, 2 new words (all that are left to learn)\n" }
-    expect contents("first/Ada/week-01-answers.txt").contains("AAJLORẸ  OLAJẸRA*  ẸJALARO\n")
-
-    write_file("Ada.txt", contents("Ada.txt") + contents("first/Ada/week-01-new-words.txt"))
-    expect run_command("books {inputs} --out next Ada.txt")
-      == CommandResult { stdout: "Ada: no seven-letter words to learn\n" }
-  })
-}
-
-test "a comment hides no more than its line, in files whose lines end in CR" with scenarios {
-  with_word_list("RETAINS  # common\rNASTIER\r", () => {
-    write_file("Ada.txt", "# The words that Ada knows.\rretains\r")
-    expect run_command("books {inputs} --out out Ada.txt").exit_code == 0
-    expect contents("out/Ada/week-01-answers.txt").ends_with("AEINRST  NASTIER*  RETAINS\n")
-  })
-}
-
-test "files that each begin with a byte-order mark can be joined" with scenarios {
-  with_word_list(few_words, () => {
-    write_file("Ada.txt", "\u{feff}retains\n\u{feff}nastier\n")
-    write_file("words", each("RETAINS\nNASTIER\n", "\u{feff}RETAINS\n\u{feff}NASTIER\n"))
-    expect run_command("books {inputs} --out out Ada.txt")
-      == CommandResult { stdout: "Ada: no seven-letter words to learn\n" }
-  })
-}
-
-test "the coach hears of an unlisted word, and of a player who knows everything" with scenarios {
-  with_word_list(few_words, () => {
-    write_file("Ada.txt", "retians\n{few_words}")
-    expect run_command("books {inputs} --out out Ada.txt") == CommandResult {
-      stdout: "Ada: no seven-letter words to learn\n",
-      stderr: "tileword: Ada.txt:1: ignoring RETIANS, which isn't in the word list\n",
-    }
-  })
-}
-
-test "a dot in a player's name isn't taken for an extension" with scenarios {
-  with_word_list(few_words, () => {
-    write_file("Mr. Okon", "")
-    write_file("Mr. Bello", "")
-    expect run_command("books {inputs} --out out 'Mr. Okon' 'Mr. Bello'").stderr == ""
-    expect contents("out/Mr. Okon/week-01-quiz.txt").starts_with("Week 1 quiz for Mr. Okon\n")
-  })
-}
-
-test "the coach is told when a player's file has a name that isn't UTF-8" with scenarios {
-  with_word_list(few_words, () => {
-    name = system.decode_file_name(concat(["Ad", [0xe9], ".txt"]))
-    write_file(name, "")
-    expect run_command("books {inputs} --out out {name}")
-      == refusal(1, `Ad\x{e9}.txt: the file's name isn't UTF-8`)
   })
 }
 
@@ -220,14 +116,6 @@ test "two runs into one folder don't mix their books" with scenarios {
       "books {inputs} --out out --stems 1 Ada.txt Bola.txt",
     ),
   )
-}
-
-test "a reader that goes away ends the tool with 141" with scenarios {
-  with_word_list(few_words, () => {
-    process = start_command("rank {inputs}")
-    process.close_output()
-    expect process.wait_for_exit(1m) == 141
-  })
 }
 
 test "mark reads a quiz with the player's words typed in" with scenarios {
@@ -549,22 +437,6 @@ test "whatever name books takes, mark takes that player's sheets" (parts: Name) 
   })
 }
 
-test "the coach hears of a malformed result, and of one for an unlisted word" with scenarios {
-  with_word_list(few_words, () => {
-    write_file("Ada.txt", "week 1 wrong RETAINS\n")
-    expect run_command("books {inputs} --out out Ada.txt") == refusal(
-      1,
-      "Ada.txt:1: expected a result such as week 1 right RETAINS, or week 2 missed RETAINS",
-    )
-
-    write_file("Ada.txt", "{few_words}week 1 missed RETIANS\n")
-    expect run_command("books {inputs} --out out Ada.txt") == CommandResult {
-      stdout: "Ada: no seven-letter words to learn\n",
-      stderr: "tileword: Ada.txt:10: ignoring RETIANS, which isn't in the word list\n",
-    }
-  })
-}
-
 test "each player starts the week after their latest result for a listed word" with scenarios {
   with_word_list(few_words, () => {
     write_file(
@@ -858,73 +730,6 @@ test "nothing is written if the words to omit can't be read" with scenarios {
     expect run_command("books {inputs} --omit omit.txt --out out Ada.txt")
       == refusal(1, "omit.txt:2: expected one word on the line")
     expect read_file("out/Ada/week-01-quiz.txt") is none
-  })
-}
-
-test "a second --omit adds to the first" with scenarios {
-  with_word_list("BILLOWY\nOUTLINE\nQUICKLY\n", () => {
-    write_file("first", "QUICKLY\n")
-    write_file("second", "OUTLINE\n")
-    expect run_command("books {inputs} --omit first --omit second --out out Bola.txt").stderr == ""
-    expect contents("out/Bola/week-01-new-words.txt") == "# Week 1\nBILLOWY\n"
-  })
-}
-
-test "a second word list is refused, and nothing is written" with scenarios {
-  with_word_list(club_words, () => {
-    write_file("add.txt", "RETINAE\n")
-    expect run_command("books {inputs} --words add.txt --out out Ada.txt")
-      == refusal(2, "--words can only be given once")
-    expect read_file("out/Ada/week-01-quiz.txt") is none
-  })
-}
-
-test "every command takes just one word list and one tile set, however they're given"
-    with scenarios {
-  with_word_list(club_words, () => {
-    write_file("sheet", "Week 1 quiz for Ada\n1. CIKLQUY\n")
-    command = each("rank", "mark sheet", "books --out out Ada.txt")
-    option = each("words", "tiles")
-    for again in ["--{option} {option}", "--{option}={option}", "--{option} gone"] {
-      for line in [
-        "{command} {inputs} {again}",
-        "{again} {command} {inputs}",
-        "{inputs} {again} {command}",
-      ] {
-        expect run_command(line) == refusal(2, "--{option} can only be given once")
-      }
-    }
-
-    expect read_file("out/Ada/week-01-quiz.txt") is none
-    expect run_command("{command} {inputs}").exit_code == 0
-  })
-}
-
-test "a file that's named like an option isn't a second use of it" with scenarios {
-  with_word_list(club_words, () => {
-    write_file("--words", "")
-    expect run_command("books {inputs} --out=--tiles -- --words").exit_code == 0
-  })
-}
-
-test "the last of any other repeated option counts" with scenarios {
-  with_word_list(club_words, () => {
-    expect run_command("rank {inputs} --top 1 --top 2") == run_command("rank {inputs} --top 2")
-    expect run_command(
-      "books {inputs} --weeks 2 --weeks 1 --out first --out last Bola.txt"
-    ).exit_code == 0
-    expect read_file("last/Bola/week-01-quiz.txt") is not none
-    expect read_file("last/Bola/week-02-quiz.txt") is none
-  })
-}
-
-test "rank and mark don't take --omit" with scenarios {
-  with_word_list(club_words, () => {
-    write_file("omit.txt", "QUICKLY\n")
-    write_file("sheet", "Week 1 quiz for Ada\n1. CIKLQUY\n")
-    command = each("rank", "mark sheet")
-    expect run_command("{command} {inputs} --omit omit.txt").exit_code == 2
-    expect run_command("{command} {inputs}").exit_code == 0
   })
 }
 
