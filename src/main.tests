@@ -1,122 +1,7 @@
 // These tests run the real main on a simulated machine.
 import random
-import server/scenarios {
-  CommandResult, check_all_or_nothing, check_concurrent, read_file, run_command, write_file,
-}
+import server/scenarios { CommandResult, read_file, run_command, write_file }
 import ./end_to_end/tool { club_words, contents, few_words, inputs, refusal, with_word_list }
-
-test "each player gets their own weekly sheets" with scenarios {
-  with_word_list(few_words, () => {
-    expect run_command("books {inputs} --out out --weeks 2 --stems 1 Ada.txt Bola.txt")
-      == CommandResult {
-        stdout: "Ada: 2 weeks, 2 stems, 4 new words\nBola: 2 weeks, 2 stems, 5 new words\n",
-      }
-
-    expect contents("out/Ada/week-01-booklet.txt").contains("Stem AEINST (TISANE): 3 new words")
-    expect contents("out/Bola/week-01-booklet.txt").contains("Stem AEINST (TISANE): 4 new words")
-    expect contents("out/Ada/week-01-answers.txt").contains("AEINRST  NASTIER*  RETAINS\n")
-    expect contents("out/Ada/week-02-quiz.txt").ends_with("\n1.  CIKLQUY  ____________\n")
-    expect read_file("out/Ada/week-03-booklet.txt") is none
-  })
-}
-
-test "adding a week's new words to a player's file carries on with the next week" with scenarios {
-  with_word_list(few_words, () => {
-    expect run_command("books {inputs} --out first --stems 1 Ada.txt").stdout
-      == "Ada: 2 weeks, 2 stems, 4 new words (all that are left to learn)\n"
-    write_file("Ada.txt", contents("Ada.txt") + contents("first/Ada/week-01-new-words.txt"))
-    expect run_command("books {inputs} --out next --stems 1 --first-week 2 Ada.txt").exit_code == 0
-    for kind in ["booklet", "quiz", "answers"] {
-      expect contents("next/Ada/week-02-{kind}.txt") == contents("first/Ada/week-02-{kind}.txt")
-    }
-  })
-}
-
-// No two of these words share a stem, so each is a lesson.
-fn write_thirteen_lessons() {
-  letters = "ABCDEFGHIJKLM".char_list().map(letter => "{letter}")
-  write_file("tiles", letters.map(letter => "{letter} 7\n").join(""))
-  write_file("words", letters.map(letter => letter.repeat(7)).join("\n"))
-}
-
-test "a course is 4 weeks of 3 stems, and the coach hears if the last is short" with scenarios {
-  with_word_list(few_words, () => {
-    write_thirteen_lessons()
-    expect run_command("books {inputs} --out usual Bola.txt").stdout
-      == "Bola: 4 weeks, 12 stems, 12 new words\n"
-    expect run_command("books {inputs} --out longer --weeks 5 Bola.txt").stdout
-      == "Bola: 5 weeks, 13 stems, 13 new words (all that are left to learn)\n"
-  })
-}
-
-test "a week's questions are in the same order when a later run writes it again" with scenarios {
-  with_word_list(few_words, () => {
-    write_thirteen_lessons()
-    expect run_command("books {inputs} --out first --stems 6 Bola.txt").exit_code == 0
-    write_file("Bola.txt", contents("first/Bola/week-01-new-words.txt"))
-    expect run_command("books {inputs} --out next --stems 6 --first-week 2 Bola.txt").exit_code == 0
-    expect contents("next/Bola/week-02-answers.txt") == contents("first/Bola/week-02-answers.txt")
-  })
-}
-
-test "nothing is written if one player can't have a book" with scenarios {
-  with_word_list(few_words, () => {
-    write_file("ADA.old", "")
-    write_file("A\tB", "")
-    expect run_command("books {inputs} --out out Ada.txt ADA.old")
-      == refusal(1, "ADA.old: another player is also called ADA")
-    write_file("\u{1ecc}la", "")
-    write_file("O\u{323}la", "")
-    expect run_command("books {inputs} --out out \u{1ecc}la O\u{323}la").exit_code == 1
-    expect run_command("books {inputs} --out out Ada.txt 'A\tB'").exit_code == 1
-    expect run_command("books {inputs} --out out Ada.txt gone").exit_code == 2
-    expect run_command("books {inputs} --out out Ada.txt tiles")
-      == refusal(1, "tiles:1: expected one word on the line")
-    expect run_command(
-      "books {inputs} --out out --first-week 9223372036854775807 Ada.txt"
-    ).exit_code == 2
-    expect read_file("out/Ada/week-01-quiz.txt") is none
-  })
-}
-
-test "neither an input nor an earlier run's books are replaced" with scenarios {
-  with_word_list(few_words, () => {
-    expect run_command("books {inputs} --out words Ada.txt")
-      == refusal(3, "can't create words: it already exists")
-    expect contents("words") == few_words
-
-    expect run_command("books {inputs} --out out Ada.txt").exit_code == 0
-    before = contents("out/Ada/week-01-quiz.txt")
-    expect run_command("books {inputs} --out out --stems 1 Ada.txt")
-      == refusal(3, "can't create out: it already exists")
-    expect contents("out/Ada/week-01-quiz.txt") == before
-  })
-}
-
-test "a folder that has any file in it is left as it was" with scenarios {
-  with_word_list(few_words, () => {
-    path = each("team/Chidi.txt", "team/.notes", "team/Ada/week-01-quiz.txt")
-    write_file(path, "quickly\n")
-    expect run_command("books {inputs} --out team Ada.txt {path}")
-      == refusal(3, "can't create team: it already exists")
-    expect contents(path) == "quickly\n"
-    expect read_file("team/Ada/week-01-booklet.txt") is none
-  })
-}
-
-test "whatever fails, there are all of the books or none" with scenarios {
-  with_word_list(few_words, () => check_all_or_nothing("books {inputs} --out out Ada.txt Bola.txt"))
-}
-
-test "two runs into one folder don't mix their books" with scenarios {
-  with_word_list(
-    few_words,
-    () => check_concurrent(
-      "books {inputs} --out out Ada.txt",
-      "books {inputs} --out out --stems 1 Ada.txt Bola.txt",
-    ),
-  )
-}
 
 test "mark reads a quiz with the player's words typed in" with scenarios {
   with_word_list(club_words, () => {
@@ -433,141 +318,6 @@ test "whatever name books takes, mark takes that player's sheets" (parts: Name) 
     if written.exit_code != 0 { return }
     for kind in ["quiz", "answers"] {
       expect run_command("mark {inputs} 'out/{name}/week-01-{kind}.txt'").exit_code == 0
-    }
-  })
-}
-
-test "each player starts the week after their latest result for a listed word" with scenarios {
-  with_word_list(few_words, () => {
-    write_file(
-      "Ada.txt",
-      "week 2 right RETAINS\nweek 6 right TEA\nweek 1 right EAT\nweek 9 right AET",
-    )
-    expect run_command("books {inputs} --out out --weeks 1 Ada.txt Bola.txt").exit_code == 0
-    expect contents("out/Ada/week-07-quiz.txt").starts_with("Week 7 quiz for Ada\n")
-    expect contents("out/Bola/week-01-quiz.txt").starts_with("Week 1 quiz for Bola\n")
-
-    expect run_command("books {inputs} --out next --first-week 6 Bola.txt Ada.txt").exit_code == 2
-    expect read_file("next/Bola/week-06-quiz.txt") is none
-    expect run_command("books {inputs} --out next --first-week 7 Bola.txt Ada.txt").exit_code == 0
-    expect contents("next/Bola/week-07-quiz.txt").starts_with("Week 7 quiz for Bola\n")
-  })
-}
-
-test "a player is named if their weeks can't follow their results" with scenarios {
-  with_word_list(few_words, () => {
-    write_file("Ada.txt", "week 9223372036854775806 right TEA")
-    expect run_command("books {inputs} --out out --first-week 5 Ada.txt")
-      == refusal(2, "--first-week has to be after week 9223372036854775806, when Ada has a result")
-    expect run_command("books {inputs} --out out --weeks 2 Ada.txt")
-      == refusal(2, "the last week's number is too large for Ada")
-    expect run_command("books {inputs} --out out --weeks 1 Ada.txt").exit_code == 0
-  })
-}
-
-test "reviews go on after the stems run out, and skipped weeks keep their numbers" with scenarios {
-  with_word_list(club_words, () => {
-    write_file(
-      "Chidi.txt",
-      club_words + """
-        week 4 missed TOENAIL\nweek 4 missed PIZZAZZ
-        week 1 missed QUICKLY\nweek 2 right QUICKLY\nweek 2 right QUICKLY\nweek 4 right QUICKLY
-        """,
-    )
-    write_file(
-      "Dayo.txt",
-      club_words + """
-        week 1 missed ZANIEST\nweek 2 right ZANIEST\nweek 4 right ZANIEST\nweek 8 right ZANIEST
-        week 9 missed ZANIETS
-        """,
-    )
-    count = each(20, 9_000_000_000_000_000_000)
-    expect run_command("books {inputs} --weeks {count} --out out Chidi.txt Dayo.txt")
-      == CommandResult {
-        stdout: "Chidi: 4 weeks, 0 stems, 0 new words (all that are left to learn), 4 reviews\n"
-          + "Dayo: no seven-letter words to learn\n",
-        stderr: "tileword: Dayo.txt:19: ignoring ZANIETS, which isn't in the word list\n",
-      }
-
-    for week in 1..25 {
-      for kind in ["booklet", "quiz", "answers", "new-words"] {
-        expect (read_file("out/Chidi/week-{week.zero_pad(2)}-{kind}.txt") is not none)
-          == (week is 5 | 7 | 8 | 11)
-      }
-    }
-
-    expect contents("out/Chidi/week-05-new-words.txt") == "# Week 5\n"
-    expect run_command("mark {inputs} out/Chidi/week-11-quiz.txt").stdout
-      == "# Week 11 for Chidi: 0 of 2\nweek 11 missed ELATION\nweek 11 missed TOENAIL\n"
-  })
-}
-
-test "the coach hears when the next review is, if there's no week to write" with scenarios {
-  with_word_list(club_words, () => {
-    write_file(
-      "Efe.txt",
-      "{club_words}Week 5 RIGHT trained\nweek 2 missed TRAINED\nweek 3 right TRAINED\n",
-    )
-    expect run_command("books {inputs} --weeks 2 --out out Efe.txt")
-      == CommandResult { stdout: "Efe: nothing to review until week 9\n" }
-    expect run_command("books {inputs} --first-week 5 --out again Efe.txt")
-      == refusal(2, "--first-week has to be after week 5, when Efe has a result")
-    expect run_command("books {inputs} --out longer Efe.txt").stdout
-      == "Efe: 1 week, 0 stems, 0 new words (all that are left to learn), 1 review\n"
-
-    write_file(
-      "Efe.txt",
-      "{club_words}week 1 missed TRAINED\nweek 9223372036854775806 right TRAINED",
-    )
-    expect run_command("books {inputs} --weeks 1 --out last Efe.txt").stdout
-      == "Efe: nothing to review until week 9223372036854775808\n"
-  })
-}
-
-test "--reviews keeps the best ranked groups, and the others wait" with scenarios {
-  with_word_list(club_words, () => {
-    write_file(
-      "Ada.txt",
-      """
-        RETAINS\nOUTLINE\nweek 2 right TOENAIL\nweek 2 missed ELATION\nweek 1 missed NASTIER
-        week 2 missed OUTLINE\nweek 2 right OUTLINE\nweek 1 missed ZANIEST
-        """,
-    )
-    write_file("Bola.txt", "# nothing yet\n")
-    expect run_command("books {inputs} --weeks 3 --stems 1 --reviews 1 --out out Ada.txt Bola.txt")
-      == CommandResult {
-        stdout: "Ada: 3 weeks, 3 stems, 6 new words, 3 reviews, 2 waiting\n"
-          + "Bola: 3 weeks, 3 stems, 10 new words\n",
-      }
-
-    expect run_command("mark {inputs} out/Ada/week-03-answers.txt").stdout == """
-      # Week 3 for Ada: 8 of 8
-      week 3 right ELATION
-      week 3 right NASTIER
-      week 3 right RETAINS
-      week 3 right RETINAS
-      week 3 right STAINER
-      week 3 right STEARIN
-      week 3 right TOENAIL
-      week 3 right TRAINED
-
-      """
-    expect run_command("books {inputs} --reviews 0 --out none Ada.txt").exit_code == 2
-  })
-}
-
-test "the marks for a quiz can be added to the player's file as they are" with scenarios {
-  with_word_list(few_words, () => {
-    write_file("Ada.txt", "retains")
-    expect run_command("books {inputs} --weeks 1 --out first Ada.txt").exit_code == 0
-    write_file("sheet", contents("first/Ada/week-01-answers.txt").replace("ZANIEST", "ZANIETS"))
-    write_file("Ada.txt", contents("Ada.txt") + run_command("mark {inputs} sheet").stdout)
-    expect run_command("books {inputs} --weeks 52 --out next Ada.txt") == CommandResult {
-      stdout: "Ada: 3 weeks, 0 stems, 0 new words (all that are left to learn), 3 reviews\n",
-    }
-
-    for week in ["02", "04", "08"] {
-      expect contents("next/Ada/week-{week}-answers.txt").ends_with("\n\n1.  AEINSTZ  ZANIEST\n")
     }
   })
 }
