@@ -1,7 +1,7 @@
-// These tests run the real main on a simulated machine.
+// Which sheets `mark` takes, and the results that it prints.
 import random
 import server/scenarios { CommandResult, run_command, write_file }
-import ./end_to_end/tool { club_words, contents, few_words, inputs, refusal, with_word_list }
+import ./tool { club_words, contents, few_words, inputs, refusal, with_word_list }
 
 test "mark reads a quiz with the player's words typed in" with scenarios {
   with_word_list(club_words, () => {
