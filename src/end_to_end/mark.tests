@@ -161,13 +161,13 @@ test "a numbered line is marked as a question that a quiz could ask, or is refus
       typed = Text.from_chars(letters)
       line = ["2", ".", typed.lower_ascii()].map(part => spaces[rng.below(spaces.size)] + part)
       write_file("sheet", "Week 1 quiz for Ada\n1. ADEINRT trained\n{line.join("")}\n")
-      marked = run_command("mark {inputs} sheet")
+      marking = run_command("mark {inputs} sheet")
       if groups.has(typed) {
-        expect marked.exit_code == 0 and not marked.stdout.contains("Not accepted")
-        expect marked.stdout.count("missed") == if typed == "AEILNOT" { 2 } else { 1 }
+        expect marking.exit_code == 0 and not marking.stdout.contains("Not accepted")
+        expect marking.stdout.count("missed") == if typed == "AEILNOT" { 2 } else { 1 }
       } else {
-        expect marked.exit_code == 1 and marked.stdout == ""
-        expect marked.stderr.starts_with("tileword: sheet:3: ")
+        expect marking.exit_code == 1 and marking.stdout == ""
+        expect marking.stderr.starts_with("tileword: sheet:3: ")
       }
     }
   })
@@ -207,24 +207,59 @@ test "mark refuses an answer sheet without its last question, but not without it
   })
 }
 
+// A question on an answer sheet. `lines` has each of its lines' words, with their stars.
+data Question { letters: Text, lines: List<List<Text>> }
+
+// `top` is all that's above the questions.
+data AnswerSheet { top: Text, questions: List<Question> }
+
+fn AnswerSheet.parse(sheet: Str) -> AnswerSheet {
+  (top, some(rows)) = sheet.cut_text("\n\n") else panic("it has a gap")
+  var questions = List<Question>()
+  for row in rows.lines() {
+    cells = row.words().map(cell => "{cell}")
+    if cells is [number, letters, ..] and number.ends_with(".") {
+      questions.push(Question { letters, lines: [copy cells[2..]] })
+    } else {
+      edit question = questions.last() else panic("the first row has a number")
+      question.lines.push(cells)
+    }
+  }
+
+  AnswerSheet { top, questions }
+}
+
+// The questions are numbered afresh, from 1.
+fn AnswerSheet.printed(self) -> Text {
+  var sheet = "{@top}\n\n"
+  for at, question in @questions {
+    answers = question.lines.map(line => line.join("  ")).join("\n             ")
+    sheet.add("{at + 1}.  {question.letters}  {answers}\n")
+  }
+
+  sheet
+}
+
 // Writes a week for a player who knows some of the club's words, and returns its answer sheet.
-fn drawn_answers(edit rng: random.Rng) -> Text {
+fn drawn_answers(edit rng: random.Rng) -> AnswerSheet {
   write_file(
     "Ada.txt",
     club_words.words().filter(word => word != "ELATION" and rng.below(3) == 0).join("\n"),
   )
   expect run_command("books {inputs} --stems {1 + rng.below(6)} --out out Ada.txt").exit_code == 0
-  contents("out/Ada/week-01-answers.txt")
+  saved = contents("out/Ada/week-01-answers.txt")
+  answers = AnswerSheet.parse(saved)
+  expect answers.printed().words().list() == saved.words().list()
+  answers
 }
 
 test "an answer sheet is marked just when it has all of its questions" (seed: Int) with scenarios {
   with_word_list(club_words, () => {
     var rng = random.new(seed)
-    (top, some(rows)) = drawn_answers(edit rng).cut_text("\n\n") else panic("it has a gap")
-    questions = rows.replace("\n ", " ").lines().map(row => "{row[2..]}")
+    AnswerSheet { top, questions } = drawn_answers(edit rng)
     for _ in 0..8 {
       // A question may be lost or give way to a copy of another, and the rest are numbered again.
-      var kept = List<Text>()
+      var kept = List<Question>()
       for question in questions {
         match rng.below(8) {
           0 => {}
@@ -233,14 +268,12 @@ test "an answer sheet is marked just when it has all of its questions" (seed: In
         }
       }
 
-      var sheet = "{top}\n"
-      for at, question in kept { sheet.add("\n{at + 1}.{question}") }
-      write_file("sheet", sheet)
-      marked = run_command("mark {inputs} sheet")
+      write_file("sheet", AnswerSheet { top, questions: kept }.printed())
+      marking = run_command("mark {inputs} sheet")
       if questions.all(question => kept.has(question)) {
-        expect marked.exit_code == 0
+        expect marking.exit_code == 0
       } else {
-        expect marked.exit_code == 1 and marked.stdout == ""
+        expect marking.exit_code == 1 and marking.stdout == ""
       }
     }
   })
@@ -250,48 +283,41 @@ test "a sheet from books is marked in full, whichever words are typed in or dele
     with scenarios {
   with_word_list(club_words, () => {
     var rng = random.new(seed)
-    answers = drawn_answers(edit rng)
-    var typed = contents("out/Ada/week-01-quiz.txt"), edited = "", right = List<Text>(), total = 0
-    for line in answers.lines() {
-      // The number and the letters take up the first 11 columns.
-      if not (line.starts_with(" ") or line.get(1) == '.') {
-        edited.add("{line}\n")
-        continue
-      }
-
-      edited.add(line[..11])
-      for cell in line[11..].words() {
-        is_right = rng.below(2) == 0
-        word = cell.trim_suffix("*")
-        (before, some(after)) = typed.cut_text("____________") else panic("each word has a space")
-        typed = before + (if is_right { word.lower_ascii() } else { "" }) + after
-        if is_right {
-          edited.add("  {cell}")
-          right.push(word)
+    var answers = drawn_answers(edit rng)
+    var typed = contents("out/Ada/week-01-quiz.txt"), right = List<Text>(), total = 0
+    for edit question in answers.questions {
+      for edit line in question.lines {
+        for edit cell in line {
+          word = "{cell.trim_suffix("*")}"
+          is_right = rng.below(2) == 0
+          typed = fill_next_space(typed, if is_right { word.lower_ascii() } else { "" })
+          if is_right { right.push(word) } else { cell = "" }
+          total += 1
         }
-
-        total += 1
       }
-
-      edited.add("\n")
     }
 
-    for sheet in [typed, edited] {
+    for sheet in [typed, answers.printed()] {
       write_file("sheet", sheet)
-      marked = run_command("mark {inputs} sheet")
-      expect marked.stdout.starts_with("# Week 1 for Ada: {right.size} of {total}\nweek 1 ")
-      expect right.all(word => marked.stdout.contains("right {word}\n"))
+      marking = run_command("mark {inputs} sheet")
+      expect marking.stdout.starts_with("# Week 1 for Ada: {right.size} of {total}\nweek 1 ")
+      expect right.all(word => marking.stdout.contains("right {word}\n"))
     }
   })
+}
+
+fn fill_next_space(quiz: Str, answer: Str) -> Text {
+  (before, some(after)) = quiz.cut_text("____________") else panic("each word has a space")
+  "{before}{answer}{after}"
 }
 
 test "mark takes the sheets of a player whose name is just a space" with scenarios {
   with_word_list(club_words, () => {
     write_file(" .txt", "")
     expect run_command("books {inputs} --stems 1 --out out ' .txt'").exit_code == 0
-    marked = run_command("mark {inputs} 'out/ /week-01-answers.txt'")
-    expect marked.stderr == ""
-    expect marked.stdout.starts_with("# Week 1 for : 6 of 6\n")
+    marking = run_command("mark {inputs} 'out/ /week-01-answers.txt'")
+    expect marking.stderr == ""
+    expect marking.stdout.starts_with("# Week 1 for : 6 of 6\n")
   })
 }
 
