@@ -1,6 +1,6 @@
 // Which weeks `books` writes, and how a later run carries on from them.
 import server/scenarios { CommandResult, read_file, run_command, write_file }
-import ./tool { contents, few_words, inputs, refusal, with_word_list }
+import ./tool { club_words, contents, few_words, inputs, refusal, with_word_list }
 
 test "each player gets their own weekly sheets" with scenarios {
   with_word_list(few_words, () => {
@@ -53,6 +53,28 @@ test "a week's questions are in the same order when a later run writes it again"
     write_file("Bola.txt", contents("first/Bola/week-01-new-words.txt"))
     expect run_command("books {inputs} --out next --stems 6 --first-week 2 Bola.txt").exit_code == 0
     expect contents("next/Bola/week-02-answers.txt") == contents("first/Bola/week-02-answers.txt")
+  })
+}
+
+test "a course from a later week is saved, isn't replaced, and can be marked" with scenarios {
+  with_word_list(club_words, () => {
+    write_file("a.txt", "QUICKLY\n")
+    write_file("b.txt", "TRAINED\n")
+    write_file("team/Mr. Okon", "retains\n")
+    options = "--omit a.txt --omit b.txt --first-week 9 --weeks 2 --stems 1"
+    expect run_command("books {inputs} {options} --out out 'team/Mr. Okon'")
+      == CommandResult { stdout: "Mr. Okon: 2 weeks, 2 stems, 8 new words\n" }
+    expect run_command("books {inputs} --first-week 10 --out out 'team/Mr. Okon'")
+      == refusal(3, "can't create out: it already exists")
+    expect run_command("mark {inputs} 'out/Mr. Okon/week-10-answers.txt'") == CommandResult {
+      stdout: """
+        # Week 10 for Mr. Okon: 3 of 3
+        week 10 right ELATION
+        week 10 right OUTLINE
+        week 10 right TOENAIL
+
+        """,
+    }
   })
 }
 

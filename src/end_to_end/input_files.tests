@@ -1,7 +1,7 @@
 // Reading the word list, the tile set and the players' files.
 import system
 import server/scenarios { CommandResult, run_command, write_file }
-import ./tool { contents, few_words, inputs, refusal, with_word_list }
+import ./tool { club_words, contents, few_words, inputs, refusal, with_word_list }
 
 test "a mistake in a file is reported with its place" with scenarios {
   with_word_list(few_words, () => {
@@ -20,6 +20,13 @@ test "a mistake in a file is reported with its place" with scenarios {
       == refusal(1, "empty: there are no words")
     expect run_command("rank --words gone --tiles tiles")
       == refusal(2, "gone: no such file or folder")
+  })
+}
+
+test "a word with a letter that isn't a tile is reported with its place" with scenarios {
+  with_word_list("TEA\n# borrowed\ncafé\n", () => {
+    expect run_command("rank {inputs}")
+      == refusal(1, "words:3: CAFÉ has É, which isn't a letter in the tile set")
   })
 }
 
@@ -95,5 +102,13 @@ test "the coach is told when a player's file has a name that isn't UTF-8" with s
     write_file(name, "")
     expect run_command("books {inputs} --out out {name}")
       == refusal(1, `Ad\x{e9}.txt: the file's name isn't UTF-8`)
+  })
+}
+
+test "two players can't have the same name, even in different folders" with scenarios {
+  with_word_list(club_words, () => {
+    write_file("juniors/ADA.txt", "# nothing yet\n")
+    expect run_command("books {inputs} --out out Ada.txt juniors/ADA.txt")
+      == refusal(1, "juniors/ADA.txt: another player is also called ADA")
   })
 }

@@ -86,6 +86,34 @@ test "mark reads an answer sheet with the missed words deleted" with scenarios {
   })
 }
 
+test "mark passes over a numbered note, and counts a repeated question once" with scenarios {
+  with_word_list(club_words, () => {
+    write_file(
+      "sheet.txt",
+      """
+        1. Bring a pen
+        WEEK 4 ANSWERS FOR Ada
+        Score a point for each word, out of 3.
+
+        1.  AEILNOT  elation
+        2 . CIKLQUY  toenail
+        3.  AEILNOT  toenail
+
+        """,
+    )
+    expect run_command("mark {inputs} sheet.txt") == CommandResult {
+      stdout: """
+        # Week 4 for Ada: 2 of 3
+        # Not accepted: TOENAIL
+        week 4 right ELATION
+        week 4 missed QUICKLY
+        week 4 right TOENAIL
+
+        """,
+    }
+  })
+}
+
 test "mark refuses a sheet with no heading, no questions or a question left out" with scenarios {
   with_word_list(club_words, () => {
     write_file(

@@ -1,6 +1,6 @@
 // What `rank` prints.
-import server/scenarios { run_command, start_command }
-import ./tool { few_words, inputs, with_word_list }
+import server/scenarios { CommandResult, run_command, start_command, write_file }
+import ./tool { club_words, few_words, inputs, with_word_list }
 
 test "rank lists the seven-letter groups" with scenarios {
   with_word_list(few_words, () => {
@@ -13,6 +13,41 @@ test "rank lists the seven-letter groups" with scenarios {
          5  AIPZZZZ          0  never           PIZZAZZ
 
       """
+  })
+}
+
+test "rank puts groups with the same chance in alphabetical order" with scenarios {
+  with_word_list(club_words, () => {
+    expect run_command("rank {inputs}") == CommandResult {
+      stdout: """
+        Rank  Letters      Draws  Chance          Words
+           1  AEILNOT  3,873,312  1 in 4,133      ELATION TOENAIL
+           2  ADEINRT  3,006,072  1 in 5,325      TRAINED
+           3  AEINRST  3,006,072  1 in 5,325      NASTIER RETAINS RETINAS STAINER STEARIN
+           4  EILNOTU  1,922,112  1 in 8,328      OUTLINE
+           5  AEINSTZ    837,972  1 in 19,103     ZANIEST
+           6  BILLOWY     28,504  1 in 561,590    BILLOWY
+           7  CIKLQUY      7,732  1 in 2,070,300  QUICKLY
+           8  AIPZZZZ          0  never           PIZZAZZ
+
+        """,
+    }
+  })
+}
+
+test "rank counts dotted letters, and one that only a blank can stand for" with scenarios {
+  with_word_list("e\u{323}ja\nAJẸ\naje\naja\nọja\nọjọ\njẹ\nẸJA  # again\n", () => {
+    write_file("tiles", "A 3\nE 2\nẸ 2\nJ 1\nỌ 0\n? 2\n")
+    expect run_command("rank {inputs} --length 3 --top 4") == CommandResult {
+      stdout: """
+        Rank  Letters  Draws  Chance   Words
+           1  AEJ         34  1 in 4   AJE
+           2  AJẸ         34  1 in 4   AJẸ ẸJA
+           3  AAJ         19  1 in 6   AJA
+           4  AJỌ         10  1 in 12  ỌJA
+
+        """,
+    }
   })
 }
 
