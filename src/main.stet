@@ -8,7 +8,7 @@ import ./books { Book, Enrollment }
 import ./entries { BadLine, Entry }
 import ./marking
 import ./omissions { Omissions }
-import ./papers { Paper }
+import ./papers { BadPaper, Paper }
 import ./players { Player }
 import ./sheets
 import ./tiles { TileSet }
@@ -59,24 +59,22 @@ fn read_text(file: cli.File) -> Text {
   io.read_text(file.path()) catch e { fail Failure.read_failed("{e.unquoted()}") }
 }
 
+fn bad_file(file: cli.File, message: Str) -> Failure { :bad_contents("{file.text()}: {message}") }
+
 fn bad_line(file: cli.File, line: BadLine) -> Failure {
   :bad_contents("{file.text()}:{line.number}: {line.message}")
 }
 
 fn read_tiles(file: cli.File) -> TileSet {
   bag = TileSet.parse(read_text(file)) catch BadLine(line) { fail bad_line(file, line) }
-  if bag.piles.all(pile => pile.count == 0) {
-    fail Failure.bad_contents("{file.text()}: there are no tiles")
-  }
+  if bag.piles.all(pile => pile.count == 0) { fail bad_file(file, "there are no tiles") }
 
   bag
 }
 
 fn read_words(file: cli.File, bag: TileSet) -> WordList {
   list = WordList.parse(read_text(file), bag) catch BadLine(line) { fail bad_line(file, line) }
-  if list.words.is_empty() {
-    fail Failure.bad_contents("{file.text()}: there are no words")
-  }
+  if list.words.is_empty() { fail bad_file(file, "there are no words") }
 
   list
 }
@@ -86,19 +84,18 @@ fn read_team(files: [cli.File], list: WordList) -> List<Player> {
   for file in files {
     contents = read_text(file)
     raw_name = file.path().name() else panic("a file that could be read has a name")
-    file_name = raw_name.bytes.utf8()
-      else fail Failure.bad_contents("{file.text()}: the file's name isn't UTF-8")
+    file_name = raw_name.bytes.utf8() else fail bad_file(file, "the file's name isn't UTF-8")
     player = Player.parse(file_name, contents, list) catch BadLine(line) {
       fail bad_line(file, line)
     }
 
     if player.name.chars.any(c => c.is_unsafe_to_print()) {
-      fail Failure.bad_contents("{file.text()}: a player's name can't have a control character")
+      fail bad_file(file, "a player's name can't have a control character")
     }
 
     // Some disks don't tell Ada's folder from ADA's.
     if not names.add(unicode.name_key(player.name)) {
-      fail Failure.bad_contents("{file.text()}: another player is also called {player.name}")
+      fail bad_file(file, "another player is also called {player.name}")
     }
 
     warn_of_unlisted(file, player.unlisted)
@@ -126,20 +123,12 @@ fn warn_of_unlisted(file: cli.File, unlisted: [Entry]) {
 }
 
 fn read_paper(file: cli.File, list: WordList) -> Paper {
-  Paper.parse(read_text(file), list) catch papers.BadPaper(problem) {
-    fail Failure.bad_contents(match problem {
-      :no_heading => "{file.text()}: there's no heading, such as Week 1 quiz for Ada"
-      :no_questions => "{file.text()}: there are no questions"
-      :out_of_order(line, expected) => "{file.text()}:{line}: expected question {expected}"
-      :bad_letters(line) =>
-        "{file.text()}:{line}: expected a question's seven letters, in alphabetical order"
-      :spells_nothing(line, letters) =>
-        "{file.text()}:{line}: {letters} doesn't spell a word in the word list"
-      :wrong_total(stated, spelled) => {
-        noun = if spelled == 1 { "word" } else { "words" }
-        "{file.text()}: it's out of {stated}, but its questions spell {spelled} listed {noun}"
-      }
-    })
+  contents = read_text(file)
+  Paper.parse(contents, list) catch problem {
+    match problem {
+      BadLine(line) => fail bad_line(file, line)
+      BadPaper(paper) => fail bad_file(file, paper.message)
+    }
   }
 }
 

@@ -1,6 +1,6 @@
 // Reads a sheet that's handed in: a quiz with words typed in, or an answer sheet with some deleted.
 import unicode
-import ./entries { in_capitals, is_unseen }
+import ./entries { BadLine, in_capitals, is_unseen }
 import ./results { WeekNumber }
 import ./stems { word_length }
 import ./words { WordList }
@@ -12,13 +12,10 @@ pub data Heading { week: WeekNumber, player: Text }
 
 pub data Paper { heading: Heading, attempts: List<Attempt> }
 
-pub type BadPaper =
-  | no_heading
-  | no_questions
-  | out_of_order(line_number: Int, expected: Int)
-  | bad_letters(line_number: Int)
-  | spells_nothing(line_number: Int, letters: Text)
-  | wrong_total(stated: Text, spelled: Int)
+// What's wrong with a sheet as a whole. A mistake on one of its lines is a `BadLine`.
+pub data BadPaper { message: Text }
+
+const no_heading = BadPaper { message: "there's no heading, such as Week 1 quiz for Ada" }
 
 // A quiz could have asked this: seven letters, in alphabetical order, that spell a listed word.
 pub spec fn could_be_asked(letters: [Char], list: WordList) -> Bool {
@@ -41,8 +38,11 @@ pub fn Paper.parse(sheet: Str, list: WordList) -> Paper {
     if parse_question(capitals) is some((digits, attempt))
         and (heading is not none or attempt.letters.size == word_length) {
       expected = attempts.size + 1
-      if digits.parse_digits(10) != expected { fail BadPaper.out_of_order(index + 1, expected) }
-      if heading is none { fail BadPaper.no_heading }
+      if digits.parse_digits(10) != expected {
+        fail BadLine { number: index + 1, message: "expected question {expected}" }
+      }
+
+      if heading is none { fail no_heading }
       check_letters(attempt.letters, index + 1, list)
       attempts.push(attempt)
     } else if edit attempts.last() is some(attempt) {
@@ -54,8 +54,8 @@ pub fn Paper.parse(sheet: Str, list: WordList) -> Paper {
     }
   }
 
-  paper = Paper { heading: heading else fail BadPaper.no_heading, attempts }
-  if paper.attempts.is_empty() { fail BadPaper.no_questions }
+  paper = Paper { heading: heading else fail no_heading, attempts }
+  if paper.attempts.is_empty() { fail BadPaper { message: "there are no questions" } }
   for digits in totals { check_total(digits, paper.attempts, list) }
   paper
 }
@@ -64,18 +64,29 @@ fn check_letters(letters: [Char], line_number: Int, list: WordList) {
   claim succeeds == could_be_asked(letters, list)
 
   if letters.size != word_length or not letters.is_sorted() {
-    fail BadPaper.bad_letters(line_number)
+    fail BadLine {
+      number: line_number,
+      message: "expected a question's seven letters, in alphabetical order",
+    }
   }
 
   if list.anagrams(letters).is_empty() {
-    fail BadPaper.spells_nothing(line_number, Text.from_chars(letters))
+    fail BadLine {
+      number: line_number,
+      message: "{Text.from_chars(letters)} doesn't spell a word in the word list",
+    }
   }
 }
 
 // A word counts once, so that a repeated question can't make up for a lost one.
 fn check_total(digits: Str, attempts: [Attempt], list: WordList) {
   spelled = Set.of(attempts.flat_map(attempt => list.anagrams(attempt.letters))).size
-  if digits.parse_digits(10) != spelled { fail BadPaper.wrong_total(digits, spelled) }
+  if digits.parse_digits(10) != spelled {
+    noun = if spelled == 1 { "word" } else { "words" }
+    fail BadPaper {
+      message: "it's out of {digits}, but its questions spell {spelled} listed {noun}",
+    }
+  }
 }
 
 // Reads a line such as "Week 3 quiz for Ada". The name stays as it's written.

@@ -44,15 +44,25 @@ test "a line is only a question if it begins with a number, a dot and a letter" 
 
 test "a question needs seven letters, in the order that a quiz prints them" {
   line = each("2. TISANE", "2. RETAINER", "2. ELATI0N", "2. TOENAIL", "2 . A", "2. AAẸJLOR")
-  expect outline("1. AEINRST\n{line}") fails :bad_letters(3)
+  expect outline("1. AEINRST\n{line}") fails BadLine {
+    number: 3,
+    message: "expected a question's seven letters, in alphabetical order",
+  }
 }
 
 test "a question's letters have to spell a listed word" {
-  expect outline("1. abcdefg") fails :spells_nothing(2, "ABCDEFG")
+  expect outline("1. abcdefg") fails BadLine {
+    number: 2,
+    message: "ABCDEFG doesn't spell a word in the word list",
+  }
 }
 
 test "a numbered note above the heading is ignored, unless it has seven letters" {
-  expect read("1. Bring a pen\n8. January\n{title}1. AEINRST") fails :out_of_order(2, 1)
+  expect read("1. Bring a pen\n8. January\n{title}1. AEINRST") fails BadLine {
+    number: 2,
+    message: "expected question 1",
+  }
+
   expect read("1. Bring a pen\n8. March\n{title}1. AEINRST").attempts.size == 1
 }
 
@@ -77,14 +87,19 @@ test "a sheet needs a heading above its questions" {
     "Week 9223372036854775808 quiz for Ada",
     "Week 3 booklet for Ada",
   )
-  expect read("{line}\n1. AEINRST\n{title}") fails :no_heading
+  expect read("{line}\n1. AEINRST\n{title}") fails BadPaper {
+    message: "there's no heading, such as Week 1 quiz for Ada",
+  }
 }
 
 test "the questions have to be numbered 1, 2, 3 onward" {
-  expect outline("RETAINS") fails :no_questions
-  expect outline("2. AEINRST") fails :out_of_order(2, 1)
+  expect outline("RETAINS") fails BadPaper { message: "there are no questions" }
+  expect outline("2. AEINRST") fails BadLine { number: 2, message: "expected question 1" }
   number = each("0", "1", "3", "99999999999999999999")
-  expect outline("1. AEINRST\n{number}. AEILNOT") fails :out_of_order(3, 2)
+  expect outline("1. AEINRST\n{number}. AEILNOT") fails BadLine {
+    number: 3,
+    message: "expected question 2",
+  }
 }
 
 const score_line = "Score a point for each word, out of"
@@ -92,18 +107,23 @@ const score_line = "Score a point for each word, out of"
 test "a total above question 1 has to be the number of words, however it's spaced" {
   opening = each(score_line, "  score a  POINT for each word,\tout of", "Ada: {score_line}")
   digits = each("0", "1", "3", "20", "99999999999999999999")
-  expect outline("{opening} {digits}.\n1. AEINRST") fails :wrong_total(digits, 2)
-  expect read("{opening} {digits}\n{title}1. AEINRST") fails :wrong_total(digits, 2)
+  expected = "it's out of {digits}, but its questions spell 2 listed words"
+  expect outline("{opening} {digits}.\n1. AEINRST") fails BadPaper { message: expected }
+  expect read("{opening} {digits}\n{title}1. AEINRST") fails BadPaper { message: expected }
   expect outline("{opening} 2.\n1. AEINRST") == ["AEINRST: "]
 }
 
 test "a second total doesn't hide the first" {
-  expect outline("{score_line} 3\n{score_line} 2\n1. AEINRST") fails :wrong_total("3", 2)
+  expect outline("{score_line} 3\n{score_line} 2\n1. AEINRST") fails BadPaper {
+    message: "it's out of 3, but its questions spell 2 listed words",
+  }
 }
 
 test "a total doesn't match once the word list has gained or lost an answer" {
-  (word_file, spelled) = each(("RETAINS", 1), ("RETAINS\nNASTIER\nRETINAS", 3))
-  expect outline("{score_line} 2.\n1. AEINRST", word_file) fails :wrong_total("2", spelled)
+  (word_file, spelled) =
+    each(("RETAINS", "1 listed word"), ("RETAINS\nNASTIER\nRETINAS", "3 listed words"))
+  expected = "it's out of 2, but its questions spell {spelled}"
+  expect outline("{score_line} 2.\n1. AEINRST", word_file) fails BadPaper { message: expected }
 }
 
 test "neither a name nor an answer is taken for the total" {
