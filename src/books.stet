@@ -17,7 +17,7 @@ import ./weeks { Schedule, Week }
 import ./words { WordList }
 
 pub data Enrollment { player: Player, schedule: Schedule }
-  where player.results.all(marked => marked.week < schedule.first_week)
+  where player.history.all(marked => marked.week < schedule.first_week)
 
 pub data Sheet { file_name: Text, text: Text }
 
@@ -93,7 +93,7 @@ pub fn for_team(
           all_stems,
           team[at].player.omitting(omitted).known,
           ranked,
-          team[at].player.omitting(omitted).results,
+          team[at].player.omitting(omitted).history,
           team[at].schedule,
         )
     }
@@ -129,7 +129,7 @@ pub fn for_team(
           all_stems,
           team[at].player.omitting(omitted).known,
           ranked,
-          team[at].player.omitting(omitted).results,
+          team[at].player.omitting(omitted).history,
           team[at].schedule,
         )
     }
@@ -143,16 +143,16 @@ pub fn for_team(
 
     player = enrollment.player.omitting(omitted)
     schedule = enrollment.schedule
-    backlog = Backlog.new(ranked, player.results)
-    planned = weeks.plan(list, all_stems, player.known, backlog, schedule)
-    proof omitted_words_stay_out(planned, ranked, all_stems, player, list, schedule, omitted)
-    proof ranks_are_kept(planned, ranked, all_stems, player, list, schedule)
+    backlog = Backlog.new(ranked, player.history)
+    course = weeks.plan(list, all_stems, player.known, backlog, schedule)
+    proof omitted_words_stay_out(course, ranked, all_stems, player, list, schedule, omitted)
+    proof ranks_are_kept(course, ranked, all_stems, player, list, schedule)
     books.push(Book {
       player: player.name,
-      course: proof_only(planned),
-      sheets: lay_out(player.name, planned, list, omitted, all_handfuls),
-      summary: summary(player.name, planned, backlog, schedule),
-      warnings: find_omitted(planned, omitted),
+      course: proof_only(course),
+      sheets: lay_out(player.name, course, list, omitted, all_handfuls),
+      summary: summary(player.name, course, backlog, schedule),
+      warnings: find_omitted(course, omitted),
     })
   }
 
@@ -174,7 +174,7 @@ pub proof fn no_player_is_short_changed(
   spec learner = player.omitting(omitted)
 
   require stems.are_all(all_stems, list, bag)
-  require weeks.is_course(course, list, all_stems, learner.known, ranked, learner.results, schedule)
+  require weeks.is_course(course, list, all_stems, learner.known, ranked, learner.history, schedule)
 
   spec taught = weeks.lessons_in(course)
   claim every lesson in taught { stems.is_stem(lesson.stem, list, bag) }
@@ -208,16 +208,16 @@ pub proof fn no_missed_word_is_dropped(
   from: Int,
 ) {
   spec learner = enrollment.player.omitting(omitted)
-  spec own = learner.results
+  spec history = learner.history
   spec schedule = enrollment.schedule
 
   require ranking.is_ranking(ranked, list, bag, 7)
-  require weeks.is_course(course, list, all_stems, learner.known, ranked, own, schedule)
+  require weeks.is_course(course, list, all_stems, learner.known, ranked, history, schedule)
   require list.words.has(word), word.char_list().size == 7, stems.can_be_drawn(word, bag)
   require not omitted.has(word), 0 <= from <= schedule.weeks - 4
   require lapses.is_to_come(
     word,
-    weeks.history_after(enrollment.player.results, course[..min(from, course.size)]),
+    weeks.history_after(enrollment.player.history, course[..min(from, course.size)]),
   )
 
   claim (any at, week in course { from <= at <= from + 3 and asks_for(week, word) })
@@ -226,16 +226,16 @@ pub proof fn no_missed_word_is_dropped(
   if any at, week in course { from <= at <= from + 3 and asks_for(week, word) } { return }
   start = min(from, course.size)
   end = min(from + 3, course.size)
-  history = weeks.history_after(own, course[..end])
-  histories_agree(enrollment.player.results, own, course[..start], word)
+  by_fourth_week = weeks.history_after(history, course[..end])
+  histories_agree(enrollment.player.history, history, course[..start], word)
   is_still_to_come(
     word,
-    weeks.history_after(enrollment.player.results, course[..start]),
-    weeks.history_after(own, course[..start]),
+    weeks.history_after(enrollment.player.history, course[..start]),
+    weeks.history_after(history, course[..start]),
   )
-  history_has(own, course[..start])
-  history_stays(own, course, word, start, end)
-  is_still_to_come(word, weeks.history_after(own, course[..start]), history)
+  history_has(history, course[..start])
+  history_stays(history, course, word, start, end)
+  is_still_to_come(word, weeks.history_after(history, course[..start]), by_fourth_week)
 
   position = ranked.find_where(group => group.words.has(word)) else return
   group = ranked[position]
@@ -247,7 +247,7 @@ pub proof fn no_missed_word_is_dropped(
   new_words = week.lessons.flat_map(lesson => lesson.new_words)
 
   // No word waits more than four weeks, so it's due, and only the limit can have kept it out.
-  prove lapses.is_due(word, week.number, history)
+  prove lapses.is_due(word, week.number, by_fourth_week)
   wanted = new_words + week.reviews.flat_map(review => review.due)
   asks_for_the_group(week, wanted, group, word, list, bag)
   prove every other in group.words { not new_words.has(other) }
@@ -257,13 +257,13 @@ pub proof fn no_missed_word_is_dropped(
 
 fn lay_out(
   player: Str,
-  planned: [Week],
+  course: [Week],
   list: WordList,
   omitted: Set<Text>,
   all_handfuls: Nat,
 ) -> List<Sheet> {
   var pages = List<Sheet>()
-  for week in planned {
+  for week in course {
     if week.is_skipped() { continue }
     pages.push(sheet(week, "booklet", sheets.booklet(player, week, list, omitted, all_handfuls)))
     pages.push(sheet(week, "quiz", sheets.quiz(player, week)))
@@ -281,12 +281,12 @@ fn sheet(week: Week, kind: Str, take text: Text) -> Sheet {
 fn sheet_name(week: Int, kind: Str) -> Text { "week-{week.zero_pad(2)}-{kind}.txt" }
 
 // An answer is complete, so it has any omitted anagrams of the words that are asked for.
-fn find_omitted(planned: [Week], omitted: Set<Text>) -> List<Warning> {
-  claim is_warned_of(planned, omitted, result)
+fn find_omitted(course: [Week], omitted: Set<Text>) -> List<Warning> {
+  claim is_warned_of(course, omitted, result)
 
   var warnings = List<Warning>()
-  for at, week in planned {
-    invariant is_warned_of(planned[..at], omitted, warnings)
+  for at, week in course {
+    invariant is_warned_of(course[..at], omitted, warnings)
 
     shown = week.questions.flat_map(question => question.answers.filter(word => omitted.has(word)))
     if not shown.is_empty() {
@@ -301,29 +301,29 @@ pub fn Warning.message(self, player: Str) -> Text {
   "{player}/{sheet_name(@week, "answers")} shows omitted {@words.join(" ")}"
 }
 
-fn summary(player: Str, planned: [Week], backlog: Backlog, schedule: Schedule) -> Text {
-  written = planned.count(week => not week.is_skipped())
+fn summary(player: Str, course: [Week], backlog: Backlog, schedule: Schedule) -> Text {
+  written = course.count(week => not week.is_skipped())
   if written == 0 {
     next = backlog.next_review() else return "{player}: no seven-letter words to learn"
     return "{player}: nothing to review until week {next}"
   }
 
-  stem_count = planned.sum(week => week.lessons.size)
+  stem_count = course.sum(week => week.lessons.size)
   counts: List<Text> = [
     written.with_noun("week", "weeks"),
     stem_count.with_noun("stem", "stems"),
-    planned.sum(week => week.new_words().size).with_noun("new word", "new words"),
+    course.sum(week => week.new_words().size).with_noun("new word", "new words"),
   ]
   var text = "{player}: {counts.join(", ")}"
   if stem_count < i128(schedule.weeks) * schedule.stems_per_week {
     text.add(" (all that are left to learn)")
   }
 
-  review_count = planned.sum(week => week.reviews.size)
+  review_count = course.sum(week => week.reviews.size)
   if review_count > 0 { text.add(", {review_count.with_noun("review", "reviews")}") }
 
   // The plan only ends before the last week that was asked for if nothing is waiting.
-  if planned.last() is some(last) and last.waiting > 0 {
+  if course.last() is some(last) and last.waiting > 0 {
     text.add(", {last.waiting.with_commas()} waiting")
   }
 

@@ -154,7 +154,7 @@ fn save_books(out: cli.File, team_books: [Book]) {
 }
 
 fn enroll(take player: Player, options: Books) -> Enrollment {
-  first_week = weeks.start(options.first_week, options.weeks, player.results) catch problem {
+  first_week = weeks.start(options.first_week, options.weeks, player.history) catch problem {
     fail Failure.bad_option(match problem {
       :not_after(week) =>
         "--first-week has to be after week {week}, when {player.name} has a result"

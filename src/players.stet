@@ -4,8 +4,8 @@ import ./results { Result }
 import ./words { WordList }
 
 // `known` has the words that aren't new to the player, so it includes any that have a result.
-// `unlisted` has the words in the player's file that aren't in the word list.
-pub data Player { name: Text, known: Set<Text>, results: List<Result>, unlisted: List<Entry> }
+// `history` has those results, and `unlisted` has the file's words that aren't in the word list.
+pub data Player { name: Text, known: Set<Text>, history: List<Result>, unlisted: List<Entry> }
 
 spec fn is_about(entry: Entry, word: Text) -> Bool {
   if Result.parse(entry.text) is some(marked) { marked.word == word } else { entry.text == word }
@@ -23,13 +23,13 @@ pub fn Player.parse(file_name: Str, file: Str, list: WordList) -> Player {
   // They have the file's results for listed words, and no others.
   claim if succeeds {
     every marked: Result {
-      result.results.has(marked)
+      result.history.has(marked)
         == (list.words.has(marked.word)
           and any entry in entries.read(file) { Result.parse(entry.text) == marked })
     }
   }
 
-  var player = Player { name: name_from(file_name), known: Set(), results: [], unlisted: [] }
+  var player = Player { name: name_from(file_name), known: Set(), history: [], unlisted: [] }
   for entry in entries.read(file) {
     parsed = Result.parse(entry.text)
     word = if parsed is some(marked) { marked.word[..] } else { plain_word(entry) }
@@ -39,7 +39,7 @@ pub fn Player.parse(file_name: Str, file: Str, list: WordList) -> Player {
     }
 
     player.known.add(word)
-    if parsed is some(marked) { player.results.push(marked) }
+    if parsed is some(marked) { player.history.push(marked) }
   }
 
   player
@@ -53,13 +53,13 @@ pub fn Player.omitting(self, omitted: Set<Text>) -> Player {
   }
 
   claim every marked: Result {
-    result.results.has(marked) == (@results.has(marked) and not omitted.has(marked.word))
+    result.history.has(marked) == (@history.has(marked) and not omitted.has(marked.word))
   }
 
   Player {
     name: @name,
     known: @known.union(omitted),
-    results: @results.filter(marked => not omitted.has(marked.word)),
+    history: @history.filter(marked => not omitted.has(marked.word)),
     unlisted: @unlisted,
   }
 }

@@ -17,14 +17,14 @@ test "two words on a line are refused, and not taken for one unlisted word" {
 
 test "results may be in any case, and their words aren't new" {
   player = read_player("Week 5 RIGHT tea # at last\nweek\t2\u{a0}missed  Retains\nweek\nweeks")
-  expect player.results.map(marked => marked.line())
+  expect player.history.map(marked => marked.line())
     == ["week 5 right TEA", "week 2 missed RETAINS"]
   expect player.known.keys() == ["TEA", "RETAINS", "WEEK", "WEEKS"]
 }
 
 test "a result for a word that isn't listed is set aside" {
   player = read_player("week 9 missed RETIANS")
-  expect player.results.is_empty() and player.known.is_empty()
+  expect player.history.is_empty() and player.known.is_empty()
   expect player.unlisted == [Entry { line_number: 1, text: "RETIANS" }]
 }
 
@@ -48,7 +48,7 @@ test "a malformed result is refused, even if its word isn't listed" {
 
 test "any result that's printed is read back" (week: results.WeekNumber, outcome: results.Outcome) {
   marked = Result { week, outcome, word: "WEEK" }
-  expect read_player(marked.line()).results == [marked]
+  expect read_player(marked.line()).history == [marked]
 }
 
 expect name_from("Ada.txt") == "Ada"

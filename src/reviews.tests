@@ -17,7 +17,7 @@ fn outline(week: WeekNumber, new_words: [Text], limit: Int?) -> Text {
   require (limit else 1) >= 1
 
   ranked = ranking.rank(list, english_bag, 7)
-  backlog = Backlog.new(ranked, Player.parse("Ada", player_file, list).results)
+  backlog = Backlog.new(ranked, Player.parse("Ada", player_file, list).history)
   choice = backlog.choose(week, new_words, limit)
   chosen = choice.reviews.map(review => "{review.rank} {review.due.join(" ")}")
   "{chosen.join(", ")} / {choice.waiting}"
@@ -36,7 +36,7 @@ test "a limit keeps the best ranked, and isn't spent on a group that's asked any
 
 test "the next review is the earliest of a group that can be drawn" {
   ranked = ranking.rank(list, english_bag, 7)
-  var backlog = Backlog.new(ranked, Player.parse("Ada", player_file, list).results)
+  var backlog = Backlog.new(ranked, Player.parse("Ada", player_file, list).history)
   var next: List<i128?> = [backlog.next_review()]
   for week in [4, 6, 10] {
     backlog.count_as_right(["QUICKLY", "TOENAIL", "ZANIEST"], week)

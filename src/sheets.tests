@@ -11,7 +11,7 @@ fn word_list() -> WordList {
 fn first_week(list: WordList, player_file: Str, schedule: Schedule) -> Week {
   player = Player.parse("Ada", player_file, list)
   ranked = ranking.rank(list, english_bag, 7)
-  backlog = reviews.Backlog.new(ranked, player.results)
+  backlog = reviews.Backlog.new(ranked, player.history)
   weeks.plan(list, stems.find(ranked), player.known, backlog, schedule)[0]
 }
 

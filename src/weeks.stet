@@ -20,28 +20,28 @@ pub data Schedule {
 pub type BadStart = not_after(latest_result: Int) | too_large
 
 // Returns the first of a player's weeks: the one that's wanted, or the one after their results.
-pub fn start(wanted: Positive?, weeks: Positive, marked: [Result]) -> Positive {
+pub fn start(wanted: Positive?, weeks: Positive, history: [Result]) -> Positive {
   claim if succeeds {
-    every earlier in marked { earlier.week < result }
+    every earlier in history { earlier.week < result }
   }
 
   claim if succeeds {
     if wanted is some(week) {
       result == week
     } else {
-      result == 1 or any earlier in marked { earlier.week == result - 1 }
+      result == 1 or any earlier in history { earlier.week == result - 1 }
     }
   }
 
   // It's only refused if a result isn't before it, or the weeks can't be numbered.
   claim fails
     == if wanted is some(week) {
-      week + weeks - 1 > Int.max_value() or any earlier in marked { earlier.week >= week }
+      week + weeks - 1 > Int.max_value() or any earlier in history { earlier.week >= week }
     } else {
-      any earlier in marked { earlier.week + weeks > Int.max_value() }
+      any earlier in history { earlier.week + weeks > Int.max_value() }
     }
 
-  latest: Int = marked.map(earlier => earlier.week).max() else 0
+  latest: Int = history.map(earlier => earlier.week).max() else 0
   week_before = if wanted is some(week) { week - 1 } else { latest }
   if week_before < latest { fail BadStart.not_after(latest) }
   if weeks > Int.max_value() - week_before { fail BadStart.too_large }
@@ -58,25 +58,25 @@ pub data Week {
   questions: List<Question>,
 }
 
-pub spec fn lessons_in(weeks: [Week]) -> List<Lesson> { weeks.flat_map(week => week.lessons) }
+pub spec fn lessons_in(course: [Week]) -> List<Lesson> { course.flat_map(week => week.lessons) }
 
 // The player's results, and then every word on these weeks' answer sheets as right in its week.
-pub spec fn history_after(marked: [Result], weeks: [Week]) -> List<Result> {
-  decreases weeks.size
+pub spec fn history_after(history: [Result], course: [Week]) -> List<Result> {
+  decreases course.size
 
-  last = weeks.last() else return marked
-  history_after(marked, weeks[..weeks.size - 1])
+  last = course.last() else return history
+  history_after(history, course[..course.size - 1])
     + lapses.all_right(last.questions.flat_map(question => question.answers), last.number)
 }
 
 // The weeks are numbered in order. None is overfull, and no lesson comes after a short one.
-spec fn keep_to(weeks: [Week], schedule: Schedule) -> Bool {
-  weeks.size <= schedule.weeks and every at, week in weeks {
+spec fn keeps_to(course: [Week], schedule: Schedule) -> Bool {
+  course.size <= schedule.weeks and every at, week in course {
     week.number == schedule.first_week + at
       and week.lessons.size <= schedule.stems_per_week
       and (at == 0
         or week.lessons.size == 0
-        or weeks[at - 1].lessons.size == schedule.stems_per_week)
+        or course[at - 1].lessons.size == schedule.stems_per_week)
   }
 }
 
@@ -96,25 +96,25 @@ spec fn is_set(
 
 // Every rule for one player's weeks.
 pub spec fn is_course(
-  weeks: [Week],
+  course: [Week],
   list: WordList,
   stems: [Stem],
   known: Set<Text>,
   ranked: [Group],
-  marked: [Result],
+  history: [Result],
   schedule: Schedule,
 ) -> Bool {
-  taught = lessons_in(weeks)
+  taught = lessons_in(course)
   lessons.all_teach(taught, known)
     and lessons.are_best_first(taught, stems, known)
-    and keep_to(weeks, schedule)
-    and (every at, week in weeks {
-      is_set(week, list, ranked, schedule.review_limit, history_after(marked, weeks[..at]))
+    and keeps_to(course, schedule)
+    and (every at, week in course {
+      is_set(week, list, ranked, schedule.review_limit, history_after(history, course[..at]))
     })
     and (taught.size == schedule.weeks * schedule.stems_per_week
       or every stem in stems { lessons.is_spent(stem, known, taught) })
-    and (weeks.size == schedule.weeks or every group in ranked {
-      not reviews.has_review_to_come(group, history_after(marked, weeks))
+    and (course.size == schedule.weeks or every group in ranked {
+      not reviews.has_review_to_come(group, history_after(history, course))
     })
 }
 
@@ -132,29 +132,35 @@ pub fn plan(
   wanted = i128(schedule.weeks) * schedule.stems_per_week
   chosen = lessons.plan(stems, known, Size(min(wanted, Size.largest())))
 
-  var weeks = List<Week>(), taught = 0, ahead = copy backlog
-  spec marked = backlog.lapses.history
-  while weeks.size < schedule.weeks {
-    invariant 0 <= taught <= chosen.size and lessons_in(weeks) == chosen[..taught]
-    invariant keep_to(weeks, schedule)
-    invariant taught == chosen.size or taught == weeks.size * schedule.stems_per_week
+  var course = List<Week>(), taught = 0, ahead = copy backlog
+  spec history = backlog.lapses.history
+  while course.size < schedule.weeks {
+    invariant 0 <= taught <= chosen.size and lessons_in(course) == chosen[..taught]
+    invariant keeps_to(course, schedule)
+    invariant taught == chosen.size or taught == course.size * schedule.stems_per_week
     invariant taught == chosen.size
-      or every week in weeks { week.lessons.size == schedule.stems_per_week }
+      or every week in course { week.lessons.size == schedule.stems_per_week }
     invariant identical(ahead.ranked, backlog.ranked)
-    invariant ahead.lapses.history == history_after(marked, weeks)
-    invariant every at, week in weeks {
-      is_set(week, list, backlog.ranked, schedule.review_limit, history_after(marked, weeks[..at]))
+    invariant ahead.lapses.history == history_after(history, course)
+    invariant every at, week in course {
+      is_set(
+        week,
+        list,
+        backlog.ranked,
+        schedule.review_limit,
+        history_after(history, course[..at]),
+      )
     }
 
     batch = chosen[taught..].first_items(schedule.stems_per_week)
     if batch.is_empty() and ahead.next_review() is none { break }
 
-    number = schedule.first_week + weeks.size
+    number = schedule.first_week + course.size
     new_words = new_words_in(batch)
     choice = ahead.choose(number, new_words, schedule.review_limit)
     questions = quiz.set(list, new_words + choice.reviews.flat_map(review => review.due), number)
     ahead.count_as_right(questions.flat_map(question => question.answers), number)
-    weeks.push(Week {
+    course.push(Week {
       number,
       lessons: batch,
       reviews: choice.reviews,
@@ -165,7 +171,7 @@ pub fn plan(
     taught += batch.size
   }
 
-  weeks
+  course
 }
 
 fn new_words_in(batch: [Lesson]) -> List<Text> { batch.flat_map(lesson => lesson.new_words) }

@@ -2,48 +2,51 @@
 part of books
 
 // The result is the player's own, or a right for a word that one of the weeks asks for.
-spec fn is_counted(marked: Result, own: [Result], course: [Week]) -> Bool {
-  own.has(marked)
+spec fn is_counted(marked: Result, history: [Result], course: [Week]) -> Bool {
+  history.has(marked)
     or (marked.outcome == :right
       and any week in course { week.number == marked.week and asks_for(week, marked.word) })
 }
 
-proof fn history_has(own: [Result], course: [Week]) {
+proof fn history_has(history: [Result], course: [Week]) {
   decreases course.size
-  claim every marked in weeks.history_after(own, course) { is_counted(marked, own, course) }
+  claim every marked in weeks.history_after(history, course) { is_counted(marked, history, course) }
 
-  if course.size > 0 { history_has(own, course[..course.size - 1]) }
+  if course.size > 0 { history_has(history, course[..course.size - 1]) }
 }
 
 // Weeks that don't ask for a word leave its results as they were.
-proof fn history_stays(own: [Result], course: [Week], word: Text, from: Int, to: Int) {
+proof fn history_stays(history: [Result], course: [Week], word: Text, from: Int, to: Int) {
   require 0 <= from <= to <= course.size
   require every at in from..to { not asks_for(course[at], word) }
   decreases to
   claim every marked: Result {
     if marked.word == word {
-      weeks.history_after(own, course[..to]).has(marked)
-        == weeks.history_after(own, course[..from]).has(marked)
+      weeks.history_after(history, course[..to]).has(marked)
+        == weeks.history_after(history, course[..from]).has(marked)
     }
   }
 
-  if from < to { history_stays(own, course, word, from, to - 1) }
+  if from < to { history_stays(history, course, word, from, to - 1) }
 }
 
 // Leaving out other words' results leaves a word's history as it was.
-proof fn histories_agree(own: [Result], kept: [Result], course: [Week], word: Text) {
+proof fn histories_agree(history: [Result], kept: [Result], course: [Week], word: Text) {
   require every marked: Result {
-    if marked.word == word { kept.has(marked) == own.has(marked) }
+    if marked.word == word { kept.has(marked) == history.has(marked) }
   }
 
   decreases course.size
   claim every marked: Result {
     if marked.word == word {
-      weeks.history_after(kept, course).has(marked) == weeks.history_after(own, course).has(marked)
+      weeks.history_after(kept, course).has(marked)
+        == weeks.history_after(history, course).has(marked)
     }
   }
 
-  if course.size > 0 { histories_agree(own, kept, course[..course.size - 1], word) }
+  if course.size > 0 {
+    histories_agree(history, kept, course[..course.size - 1], word)
+  }
 }
 
 proof fn is_still_to_come(word: Text, before: [Result], after: [Result]) {
@@ -89,9 +92,9 @@ proof fn omitted_words_stay_out(
   schedule: Schedule,
   omitted: Set<Text>,
 ) {
-  require weeks.is_course(course, list, all_stems, player.known, ranked, player.results, schedule)
+  require weeks.is_course(course, list, all_stems, player.known, ranked, player.history, schedule)
   require every word in omitted { player.known.has(word) }
-  require every marked in player.results { not omitted.has(marked.word) }
+  require every marked in player.history { not omitted.has(marked.word) }
   claim leaves_out(course, omitted)
 
   prove every at, week in course {
@@ -99,7 +102,7 @@ proof fn omitted_words_stay_out(
       review.due.size > 0 and every word in review.due { not omitted.has(word) }
     }
   } by {
-    history_has(player.results, course[..at])
+    history_has(player.history, course[..at])
   }
 }
 
@@ -111,7 +114,7 @@ proof fn ranks_are_kept(
   list: WordList,
   schedule: Schedule,
 ) {
-  require weeks.is_course(course, list, all_stems, player.known, ranked, player.results, schedule)
+  require weeks.is_course(course, list, all_stems, player.known, ranked, player.history, schedule)
   require every stem in all_stems {
     every extension in stem.extensions { ranked.get(extension.rank - 1) == extension.group.value }
   }
