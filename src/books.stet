@@ -8,7 +8,7 @@ import ./lessons
 import ./players { Player }
 import ./quiz
 import ./ranking { Group }
-import ./results { Result }
+import ./results { Result, WeekNumber }
 import ./reviews { Backlog }
 import ./sheets
 import ./stems { Stem }
@@ -22,7 +22,7 @@ pub data Enrollment { player: Player, schedule: Schedule }
 pub data Sheet { file_name: Text, text: Text }
 
 // The omitted words that one week's answer sheet shows, in alphabetical order.
-pub data Warning { week: Int, words: List<Text> }
+pub data Warning { week: WeekNumber, words: List<Text> }
 
 // One player's folder. `summary` tells the coach what's in it. `course` is the weeks that the
 // sheets show, which only claims need.
@@ -183,7 +183,7 @@ pub proof fn no_player_is_short_changed(
         and stems.can_be_drawn(word, bag)
         and not omitted.has(word)
         and lessons.is_new(word, player.known, taught) {
-      taught.size == schedule.weeks * schedule.stems_per_week
+      taught.size == schedule.week_count * schedule.stems_per_week
     }
   } by {
     stems.word_has_a_stem(all_stems, list, bag, word)
@@ -214,7 +214,7 @@ pub proof fn no_missed_word_is_dropped(
   require ranking.is_ranking(ranked, list, bag, 7)
   require weeks.is_course(course, list, all_stems, learner.known, ranked, history, schedule)
   require list.words.has(word), word.char_list().size == 7, stems.can_be_drawn(word, bag)
-  require not omitted.has(word), 0 <= from <= schedule.weeks - 4
+  require not omitted.has(word), 0 <= from <= schedule.week_count - 4
   require lapses.is_to_come(
     word,
     weeks.history_after(enrollment.player.history, course[..min(from, course.size)]),
@@ -278,7 +278,7 @@ fn sheet(week: Week, kind: Str, take text: Text) -> Sheet {
   Sheet { file_name: sheet_name(week.number, kind), text }
 }
 
-fn sheet_name(week: Int, kind: Str) -> Text { "week-{week.zero_pad(2)}-{kind}.txt" }
+fn sheet_name(week: WeekNumber, kind: Str) -> Text { "week-{week.zero_pad(2)}-{kind}.txt" }
 
 // An answer is complete, so it has any omitted anagrams of the words that are asked for.
 fn find_omitted(course: [Week], omitted: Set<Text>) -> List<Warning> {
@@ -315,7 +315,7 @@ fn summary(player: Str, course: [Week], backlog: Backlog, schedule: Schedule) ->
     course.sum(week => week.new_words().size).with_noun("new word", "new words"),
   ]
   var text = "{player}: {counts.join(", ")}"
-  if stem_count < i128(schedule.weeks) * schedule.stems_per_week {
+  if stem_count < i128(schedule.week_count) * schedule.stems_per_week {
     text.add(" (all that are left to learn)")
   }
 

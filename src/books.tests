@@ -87,7 +87,7 @@ test "the sheets and the summary agree with a plain model of the reviews" (seed:
   limit = 1 + rng.below(6)
   schedule = Schedule {
     first_week: (marks.map(mark => mark.week).max() else 0) + 1 + rng.below(2),
-    weeks: 1 + rng.below(12),
+    week_count: 1 + rng.below(12),
     stems_per_week: 1 + rng.below(2),
     review_limit: if limit == 6 { none } else { limit },
   }
@@ -102,7 +102,7 @@ test "the sheets and the summary agree with a plain model of the reviews" (seed:
   as_if_known = book_for(known + marks.map(mark => mark.word) + omitted, [], schedule)
   allowed = listed.filter(word => not omitted.has(word))
   var written = 0, stem_count = 0, word_count = 0, review_count = 0, waiting = 0
-  for week in schedule.first_week..schedule.first_week + schedule.weeks {
+  for week in schedule.first_week..schedule.first_week + schedule.week_count {
     plain_booklet = without_results.text_of(week, "booklet")
     new_words = capitals_in(without_results.text_of(week, "new-words"))
     expect struck_out(plain_booklet, [])
@@ -147,7 +147,7 @@ test "the sheets and the summary agree with a plain model of the reviews" (seed:
   }
 
   var expected = "{written.with_noun("week")}, {stem_count.with_noun("stem")}, {word_count.with_noun("new word")}"
-  if stem_count < schedule.weeks * schedule.stems_per_week {
+  if stem_count < schedule.week_count * schedule.stems_per_week {
     expected.add(" (all that are left to learn)")
   }
 

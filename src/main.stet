@@ -10,9 +10,10 @@ import ./marking
 import ./omissions { Omissions }
 import ./papers { BadPaper, Paper }
 import ./players { Player }
+import ./results { WeekNumber }
 import ./sheets
 import ./tiles { TileSet }
-import ./weeks { Positive, Schedule }
+import ./weeks { Positive, Schedule, can_be_numbered }
 import ./words { WordList }
 
 // Ranks a word game's letter groups by their chance of being drawn, and teaches them by stems.
@@ -35,13 +36,13 @@ data Rank {
 }
 
 data Books {
-  out: cli.File,          // the folder to create
-  weeks: Positive = 4,    // write N weeks
-  stems: Positive = 3,    // teach N stems each week
-  reviews: Positive?,     // review at most N groups each week
-  first_week: Positive?,  // number the weeks from N, and not from after each player's results
-  omit: List<cli.File>,   // don't teach or review these words (an answer sheet may show one)
-} where weeks - 1 <= Int.max_value() - (first_week else 1), "the last week's number is too large"
+  out: cli.File,            // the folder to create
+  weeks: Positive = 4,      // write N weeks
+  stems: Positive = 3,      // teach N stems each week
+  reviews: Positive?,       // review at most N groups each week
+  first_week: WeekNumber?,  // number the weeks from N, and not from after each player's results
+  omit: List<cli.File>,     // don't teach or review these words (an answer sheet may show one)
+} where can_be_numbered(first_week else 1, weeks), "the last week's number is too large"
 
 type PlayerFiles = List<cli.File> where it.size > 0
 
@@ -164,7 +165,7 @@ fn enroll(take player: Player, options: Books) -> Enrollment {
 
   schedule = Schedule {
     first_week,
-    weeks: options.weeks,
+    week_count: options.weeks,
     stems_per_week: options.stems,
     review_limit: options.reviews,
   }

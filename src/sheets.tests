@@ -18,7 +18,7 @@ fn first_week(list: WordList, player_file: Str, schedule: Schedule) -> Week {
 fn sample_week() -> Week {
   first_week(word_list(), "RETAINS\nSATINET", Schedule {
     first_week: 3,
-    weeks: 1,
+    week_count: 1,
     stems_per_week: 2,
   })
 }
@@ -83,8 +83,12 @@ test "a booklet ends with its reviews, and the quiz has them among its questions
     week 1 missed ZANIEST\nweek 1 missed RETINAS\nweek 2 missed NASTIER
     week 1 missed RETAINS\nweek 2 right RETAINS
     """
-  week =
-    first_week(word_list(), player_file, Schedule { first_week: 3, weeks: 1, stems_per_week: 1 })
+  week = first_week(word_list(), player_file, Schedule {
+    first_week: 3,
+    week_count: 1,
+    stems_per_week: 1,
+  })
+
   expect booklet("Ada", week, word_list(), Set(), draws.of_size(english_bag, 7)).ends_with("""
     +Y   CIKLQUY     4  1 in 2,070,300  QUICKLY*
 
@@ -123,7 +127,7 @@ test "however large a group is, every sheet has all of its words" (size: GroupSi
 
   listed = anagrams.first_items(size).sorted()
   list = english_list(listed.join("\n"))
-  schedule = Schedule { first_week: 1, weeks: 1, stems_per_week: 1 }
+  schedule = Schedule { first_week: 1, week_count: 1, stems_per_week: 1 }
   week = first_week(list, "", schedule)
   all_starred = listed.map(word => "{word}*")
 

@@ -3,24 +3,32 @@ import ./lapses
 import ./lessons { Lesson }
 import ./quiz { Question }
 import ./ranking { Group }
-import ./results { Result }
+import ./results { Result, WeekNumber }
 import ./reviews { Backlog, Review }
 import ./stems { Stem }
 import ./words { WordList }
 
+// A count or a limit. A week's own number is a `WeekNumber`.
 pub type Positive = Int where it >= 1
 
+// The last of these weeks still has a `WeekNumber`. A `Schedule` always obeys this, because a run
+// that wouldn't is refused at one of two points: by its options, before any file is read, or by
+// `start`, once a player's results show where their weeks begin.
+pub fn can_be_numbered(first_week: i128, week_count: Positive) -> Bool {
+  first_week <= Int.max_value() - (week_count - 1)
+}
+
 pub data Schedule {
-  first_week: Positive,
-  weeks: Positive,
+  first_week: WeekNumber,
+  week_count: Positive,
   stems_per_week: Positive,
   review_limit: Positive? = none,
-} where weeks - 1 <= Int.max_value() - first_week, "the last week's number is too large"
+} where can_be_numbered(first_week, week_count)
 
-pub type BadStart = not_after(latest_result: Int) | too_large
+pub type BadStart = not_after(latest_result: WeekNumber) | too_large
 
 // Returns the first of a player's weeks: the one that's wanted, or the one after their results.
-pub fn start(wanted: Positive?, weeks: Positive, history: [Result]) -> Positive {
+pub fn start(wanted: WeekNumber?, week_count: Positive, history: [Result]) -> WeekNumber {
   claim if succeeds {
     every earlier in history { earlier.week < result }
   }
@@ -36,16 +44,16 @@ pub fn start(wanted: Positive?, weeks: Positive, history: [Result]) -> Positive 
   // It's only refused if a result isn't before it, or the weeks can't be numbered.
   claim fails
     == if wanted is some(week) {
-      week + weeks - 1 > Int.max_value() or any earlier in history { earlier.week >= week }
+      week + week_count - 1 > Int.max_value() or any earlier in history { earlier.week >= week }
     } else {
-      any earlier in history { earlier.week + weeks > Int.max_value() }
+      any earlier in history { earlier.week + week_count > Int.max_value() }
     }
 
   latest: Int = history.map(earlier => earlier.week).max() else 0
-  week_before = if wanted is some(week) { week - 1 } else { latest }
-  if week_before < latest { fail BadStart.not_after(latest) }
-  if weeks > Int.max_value() - week_before { fail BadStart.too_large }
-  week_before + 1
+  first_week = if wanted is some(week) { i128(week) } else { i128(latest) + 1 }
+  if first_week <= latest { fail BadStart.not_after(latest) }
+  if not can_be_numbered(first_week, week_count) { fail BadStart.too_large }
+  WeekNumber(first_week)
 }
 
 // A week that has no lesson and no review has no questions, and gets no sheets. `waiting` counts
@@ -71,7 +79,7 @@ pub spec fn history_after(history: [Result], course: [Week]) -> List<Result> {
 
 // The weeks are numbered in order. None is overfull, and no lesson comes after a short one.
 spec fn keeps_to(course: [Week], schedule: Schedule) -> Bool {
-  course.size <= schedule.weeks and every at, week in course {
+  course.size <= schedule.week_count and every at, week in course {
     week.number == schedule.first_week + at
       and week.lessons.size <= schedule.stems_per_week
       and (at == 0
@@ -111,9 +119,9 @@ pub spec fn is_course(
     and (every at, week in course {
       is_set(week, list, ranked, schedule.review_limit, history_after(history, course[..at]))
     })
-    and (taught.size == schedule.weeks * schedule.stems_per_week
+    and (taught.size == schedule.week_count * schedule.stems_per_week
       or every stem in stems { lessons.is_spent(stem, known, taught) })
-    and (course.size == schedule.weeks or every group in ranked {
+    and (course.size == schedule.week_count or every group in ranked {
       not reviews.has_review_to_come(group, history_after(history, course))
     })
 }
@@ -129,12 +137,12 @@ pub fn plan(
   proved require stems.strictly_sorted((a, b) => a.letters < b.letters)
   claim is_course(result, list, stems, known, backlog.ranked, backlog.lapses.history, schedule)
 
-  wanted = i128(schedule.weeks) * schedule.stems_per_week
+  wanted = i128(schedule.week_count) * schedule.stems_per_week
   chosen = lessons.plan(stems, known, Size(min(wanted, Size.largest())))
 
   var course = List<Week>(), taught = 0, ahead = copy backlog
   spec history = backlog.lapses.history
-  while course.size < schedule.weeks {
+  while course.size < schedule.week_count {
     invariant 0 <= taught <= chosen.size and lessons_in(course) == chosen[..taught]
     invariant keeps_to(course, schedule)
     invariant taught == chosen.size or taught == course.size * schedule.stems_per_week

@@ -13,17 +13,17 @@ fn outline(schedule: Schedule) -> List<Text> {
 }
 
 test "the last week has the stems that are left, and no empty week follows it" {
-  expect outline(Schedule { first_week: 5, weeks: 9, stems_per_week: 2 })
+  expect outline(Schedule { first_week: 5, week_count: 9, stems_per_week: 2 })
     == ["5: NASTIER ZANIEST JOURNAL / JOURNAL NASTIER RETAINS ZANIEST", "6: QUICKLY / QUICKLY"]
 }
 
 test "asking for more weeks leaves the earlier ones as they were" {
-  short = outline(Schedule { first_week: 1, weeks: 2, stems_per_week: 1 })
-  long = outline(Schedule { first_week: 1, weeks: 3, stems_per_week: 1 })
+  short = outline(Schedule { first_week: 1, week_count: 2, stems_per_week: 1 })
+  long = outline(Schedule { first_week: 1, week_count: 3, stems_per_week: 1 })
   expect long == short + ["3: QUICKLY / QUICKLY"]
 }
 
 test "the largest schedule works" {
   most = Int.max_value()
-  expect outline(Schedule { first_week: 1, weeks: most, stems_per_week: most }).size == 1
+  expect outline(Schedule { first_week: 1, week_count: most, stems_per_week: most }).size == 1
 }

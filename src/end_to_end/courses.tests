@@ -95,6 +95,16 @@ test "each player starts the week after their latest result for a listed word" w
   })
 }
 
+test "weeks that can't be numbered are refused before any file is read" with scenarios {
+  with_word_list(few_words, () => {
+    options = "--words gone --tiles gone --first-week 9223372036854775806 --out out"
+    expect run_command("books {options} --weeks 3 Ada.txt")
+      == refusal(2, "the last week's number is too large (see --help)")
+    expect run_command("books {options} --weeks 2 Ada.txt")
+      == refusal(2, "gone: no such file or folder")
+  })
+}
+
 test "a player is named if their weeks can't follow their results" with scenarios {
   with_word_list(few_words, () => {
     write_file("Ada.txt", "week 9223372036854775806 right TEA")
