@@ -1,35 +1,31 @@
 // Gathers the whole team's sheets into named files.
 part proofs/books
 
-import big { Nat }
 import ./draws
 import ./lapses
 import ./lessons
 import ./players { Player }
 import ./quiz
 import ./ranking { Group }
-import ./results { Result, WeekNumber }
+import ./results { Result }
 import ./reviews { Backlog }
 import ./sheets
 import ./stems { Stem }
+import ./summary
 import ./tiles { TileSet }
+import ./warnings { Warning, is_warned_of }
 import ./weeks { Schedule, Week }
 import ./words { WordList }
 
 pub data Enrollment { player: Player, schedule: Schedule }
   where player.history.all(marked => marked.week < schedule.first_week)
 
-pub data Sheet { file_name: Text, text: Text }
-
-// The omitted words that one week's answer sheet shows, in alphabetical order.
-pub data Warning { week: WeekNumber, words: List<Text> }
-
 // One player's folder. `summary` tells the coach what's in it. `course` is the weeks that the
 // sheets show, which only claims need.
 pub data Book {
   player: Text,
   course: ProofOnly<List<Week>>,
-  sheets: List<Sheet>,
+  sheets: List<sheets.Sheet>,
   summary: Text,
   warnings: List<Warning>,
 }
@@ -55,25 +51,6 @@ spec fn agrees_with(course: [Week], ranked: [Group]) -> Bool {
       }
     }) and every review in week.reviews { ranked.get(review.rank - 1) == review.group }
   }
-}
-
-// There's a warning for just those weeks whose answers have an omitted word, and it has just the
-// omitted words among them.
-spec fn is_warned_of(course: [Week], omitted: Set<Text>, warnings: [Warning]) -> Bool {
-  (every week in course {
-    every word in omitted {
-      if asks_for(week, word) {
-        any warning in warnings { warning.week == week.number and warning.words.has(word) }
-      }
-    }
-  })
-    and every warning in warnings {
-      warning.words.size > 0 and warning.words.is_sorted() and any week in course {
-        week.number == warning.week and every word: Text {
-          warning.words.has(word) == (omitted.has(word) and asks_for(week, word))
-        }
-      }
-    }
 }
 
 // Returns a book for each player, in the same order.
@@ -109,7 +86,7 @@ pub fn for_team(
 
   claim if draws.of_size(bag, 7) returns all_handfuls {
     every book in result {
-      if lay_out(book.player, book.course, list, omitted, all_handfuls) returns pages {
+      if sheets.lay_out(book.player, book.course, list, omitted, all_handfuls) returns pages {
         book.sheets == pages
       }
     }
@@ -136,7 +113,7 @@ pub fn for_team(
 
     // Without this, the proof takes a long search.
     invariant every book in books {
-      if lay_out(book.player, book.course, list, omitted, all_handfuls) returns pages {
+      if sheets.lay_out(book.player, book.course, list, omitted, all_handfuls) returns pages {
         book.sheets == pages
       }
     }
@@ -150,9 +127,9 @@ pub fn for_team(
     books.push(Book {
       player: player.name,
       course: proof_only(course),
-      sheets: lay_out(player.name, course, list, omitted, all_handfuls),
-      summary: summary(player.name, course, backlog, schedule),
-      warnings: find_omitted(course, omitted),
+      sheets: sheets.lay_out(player.name, course, list, omitted, all_handfuls),
+      summary: summary.line(player.name, course, backlog, schedule),
+      warnings: warnings.find(course, omitted),
     })
   }
 
@@ -190,10 +167,6 @@ pub proof fn no_player_is_short_changed(
   }
 }
 
-spec fn asks_for(week: Week, word: Text) -> Bool {
-  any question in week.questions { question.answers.has(word) }
-}
-
 // Until a missed word has been right in three later weeks, four weeks never go by without it,
 // unless it's omitted or the limit was reached in the fourth.
 pub proof fn no_missed_word_is_dropped(
@@ -220,10 +193,10 @@ pub proof fn no_missed_word_is_dropped(
     weeks.history_after(enrollment.player.history, course[..min(from, course.size)]),
   )
 
-  claim (any at, week in course { from <= at <= from + 3 and asks_for(week, word) })
+  claim (any at, week in course { from <= at <= from + 3 and week.has_answer(word) })
     or (from + 3 < course.size and schedule.review_limit == course[from + 3].reviews.size)
 
-  if any at, week in course { from <= at <= from + 3 and asks_for(week, word) } { return }
+  if any at, week in course { from <= at <= from + 3 and week.has_answer(word) } { return }
   start = min(from, course.size)
   end = min(from + 3, course.size)
   by_fourth_week = weeks.history_after(history, course[..end])
@@ -249,83 +222,8 @@ pub proof fn no_missed_word_is_dropped(
   // No word waits more than four weeks, so it's due, and only the limit can have kept it out.
   prove lapses.is_due(word, week.number, by_fourth_week)
   wanted = new_words + week.reviews.flat_map(review => review.due)
-  asks_for_the_group(week, wanted, group, word, list, bag)
+  answers_have_the_group(week, wanted, group, word, list, bag)
   prove every other in group.words { not new_words.has(other) }
   prove every review in week.reviews { not review.due.has(word) }
   prove every review in week.reviews { review.rank != position + 1 }
-}
-
-fn lay_out(
-  player: Str,
-  course: [Week],
-  list: WordList,
-  omitted: Set<Text>,
-  all_handfuls: Nat,
-) -> List<Sheet> {
-  var pages = List<Sheet>()
-  for week in course {
-    if week.is_skipped() { continue }
-    pages.push(sheet(week, "booklet", sheets.booklet(player, week, list, omitted, all_handfuls)))
-    pages.push(sheet(week, "quiz", sheets.quiz(player, week)))
-    pages.push(sheet(week, "answers", sheets.answers(player, week)))
-    pages.push(sheet(week, "new-words", sheets.new_word_list(week)))
-  }
-
-  pages
-}
-
-fn sheet(week: Week, kind: Str, take text: Text) -> Sheet {
-  Sheet { file_name: sheet_name(week.number, kind), text }
-}
-
-fn sheet_name(week: WeekNumber, kind: Str) -> Text { "week-{week.zero_pad(2)}-{kind}.txt" }
-
-// An answer is complete, so it has any omitted anagrams of the words that are asked for.
-fn find_omitted(course: [Week], omitted: Set<Text>) -> List<Warning> {
-  claim is_warned_of(course, omitted, result)
-
-  var warnings = List<Warning>()
-  for at, week in course {
-    invariant is_warned_of(course[..at], omitted, warnings)
-
-    shown = week.questions.flat_map(question => question.answers.filter(word => omitted.has(word)))
-    if not shown.is_empty() {
-      warnings.push(Warning { week: week.number, words: shown.sorted() })
-    }
-  }
-
-  warnings
-}
-
-pub fn Warning.message(self, player: Str) -> Text {
-  "{player}/{sheet_name(@week, "answers")} shows omitted {@words.join(" ")}"
-}
-
-fn summary(player: Str, course: [Week], backlog: Backlog, schedule: Schedule) -> Text {
-  written = course.count(week => not week.is_skipped())
-  if written == 0 {
-    next = backlog.next_review() else return "{player}: no seven-letter words to learn"
-    return "{player}: nothing to review until week {next}"
-  }
-
-  stem_count = course.sum(week => week.lessons.size)
-  counts: List<Text> = [
-    written.with_noun("week", "weeks"),
-    stem_count.with_noun("stem", "stems"),
-    course.sum(week => week.new_words().size).with_noun("new word", "new words"),
-  ]
-  var text = "{player}: {counts.join(", ")}"
-  if stem_count < i128(schedule.week_count) * schedule.stems_per_week {
-    text.add(" (all that are left to learn)")
-  }
-
-  review_count = course.sum(week => week.reviews.size)
-  if review_count > 0 { text.add(", {review_count.with_noun("review", "reviews")}") }
-
-  // The plan only ends before the last week that was asked for if nothing is waiting.
-  if course.last() is some(last) and last.waiting > 0 {
-    text.add(", {last.waiting.with_commas()} waiting")
-  }
-
-  text
 }

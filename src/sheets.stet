@@ -4,6 +4,7 @@ import unicode
 import ./draws
 import ./lessons { Lesson }
 import ./ranking { describe_chance }
+import ./results { WeekNumber }
 import ./reviews { Review }
 import ./tiles { TileSet }
 import ./weeks { Week }
@@ -11,6 +12,33 @@ import ./words { WordList }
 
 // This many seven-letter words fit beside a booklet's other columns on an 80-column page.
 const words_per_line = 4
+
+pub data Sheet { file_name: Text, text: Text }
+
+pub fn lay_out(
+  player: Str,
+  course: [Week],
+  list: WordList,
+  omitted: Set<Text>,
+  all_handfuls: Nat,
+) -> List<Sheet> {
+  var pages = List<Sheet>()
+  for week in course {
+    if week.is_skipped() { continue }
+    pages.push(sheet(week, "booklet", booklet(player, week, list, omitted, all_handfuls)))
+    pages.push(sheet(week, "quiz", quiz(player, week)))
+    pages.push(sheet(week, "answers", answers(player, week)))
+    pages.push(sheet(week, "new-words", new_word_list(week)))
+  }
+
+  pages
+}
+
+fn sheet(week: Week, kind: Str, take text: Text) -> Sheet {
+  Sheet { file_name: file_name(week.number, kind), text }
+}
+
+pub fn file_name(week: WeekNumber, kind: Str) -> Text { "week-{week.zero_pad(2)}-{kind}.txt" }
 
 // Lists the `top` likeliest groups of one length, or all of them.
 pub fn ranking_table(list: WordList, bag: TileSet, length: Int, top: Int?) -> Text {

@@ -66,6 +66,10 @@ pub data Week {
   questions: List<Question>,
 }
 
+pub spec fn Week.has_answer(self, word: Text) -> Bool {
+  any question in @questions { question.answers.has(word) }
+}
+
 pub spec fn lessons_in(course: [Week]) -> List<Lesson> { course.flat_map(week => week.lessons) }
 
 // The player's results, and then every word on these weeks' answer sheets as right in its week.

@@ -1,11 +1,11 @@
 // What a course's own answer sheets add to a player's results, and what omitting words changes.
 part of books
 
-// The result is the player's own, or a right for a word that one of the weeks asks for.
+// The result is the player's own, or a right for a word that one of the weeks has as an answer.
 spec fn is_counted(marked: Result, history: [Result], course: [Week]) -> Bool {
   history.has(marked)
     or (marked.outcome == :right
-      and any week in course { week.number == marked.week and asks_for(week, marked.word) })
+      and any week in course { week.number == marked.week and week.has_answer(marked.word) })
 }
 
 proof fn history_has(history: [Result], course: [Week]) {
@@ -15,10 +15,10 @@ proof fn history_has(history: [Result], course: [Week]) {
   if course.size > 0 { history_has(history, course[..course.size - 1]) }
 }
 
-// Weeks that don't ask for a word leave its results as they were.
+// Weeks that don't have a word as an answer leave its results as they were.
 proof fn history_stays(history: [Result], course: [Week], word: Text, from: Int, to: Int) {
   require 0 <= from <= to <= course.size
-  require every at in from..to { not asks_for(course[at], word) }
+  require every at in from..to { not course[at].has_answer(word) }
   decreases to
   claim every marked: Result {
     if marked.word == word {
@@ -62,8 +62,8 @@ proof fn is_still_to_come(word: Text, before: [Result], after: [Result]) {
   }
 }
 
-// A quiz that's set for one of a group's words asks for all of them.
-proof fn asks_for_the_group(
+// A quiz that's set for one of a group's words has all of them as answers.
+proof fn answers_have_the_group(
   week: Week,
   wanted: [Text],
   group: Group,
@@ -72,7 +72,7 @@ proof fn asks_for_the_group(
   bag: TileSet,
 ) {
   require quiz.asks_for(week.questions, wanted, list)
-  require ranking.is_exact(group, list, bag), group.words.has(word), not asks_for(week, word)
+  require ranking.is_exact(group, list, bag), group.words.has(word), not week.has_answer(word)
   claim every other in group.words { not wanted.has(other) } by {
     if week.questions.first_where(question => is_permutation(other.char_list(), question.letters))
         is some(question) {
