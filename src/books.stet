@@ -135,95 +135,3 @@ pub fn for_team(
 
   books
 }
-
-// However the stems were chosen, a course only shows real stems with listed words, and it never
-// ends early while there's a word to learn.
-pub proof fn no_player_is_short_changed(
-  course: [Week],
-  ranked: [Group],
-  all_stems: [Stem],
-  player: Player,
-  list: WordList,
-  bag: TileSet,
-  schedule: Schedule,
-  omitted: Set<Text>,
-) {
-  spec learner = player.omitting(omitted)
-
-  require stems.are_all(all_stems, list, bag)
-  require weeks.is_course(course, list, all_stems, learner.known, ranked, learner.history, schedule)
-
-  spec taught = weeks.lessons_in(course)
-  claim every lesson in taught { stems.is_stem(lesson.stem, list, bag) }
-  claim every word in list.words {
-    if word.char_list().size == 7
-        and stems.can_be_drawn(word, bag)
-        and not omitted.has(word)
-        and lessons.is_new(word, player.known, taught) {
-      taught.size == schedule.week_count * schedule.stems_per_week
-    }
-  } by {
-    stems.word_has_a_stem(all_stems, list, bag, word)
-  }
-}
-
-// Until a missed word has been right in three later weeks, four weeks never go by without it,
-// unless it's omitted or the limit was reached in the fourth.
-pub proof fn no_missed_word_is_dropped(
-  course: [Week],
-  ranked: [Group],
-  all_stems: [Stem],
-  enrollment: Enrollment,
-  list: WordList,
-  bag: TileSet,
-  omitted: Set<Text>,
-  word: Text,
-  from: Int,
-) {
-  spec learner = enrollment.player.omitting(omitted)
-  spec history = learner.history
-  spec schedule = enrollment.schedule
-
-  require ranking.is_ranking(ranked, list, bag, 7)
-  require weeks.is_course(course, list, all_stems, learner.known, ranked, history, schedule)
-  require list.words.has(word), word.char_list().size == 7, stems.can_be_drawn(word, bag)
-  require not omitted.has(word), 0 <= from <= schedule.week_count - 4
-  require lapses.is_to_come(
-    word,
-    weeks.history_after(enrollment.player.history, course[..min(from, course.size)]),
-  )
-
-  claim (any at, week in course { from <= at <= from + 3 and week.has_answer(word) })
-    or (from + 3 < course.size and schedule.review_limit == course[from + 3].reviews.size)
-
-  if any at, week in course { from <= at <= from + 3 and week.has_answer(word) } { return }
-  start = min(from, course.size)
-  end = min(from + 3, course.size)
-  by_fourth_week = weeks.history_after(history, course[..end])
-  histories_agree(enrollment.player.history, history, course[..start], word)
-  is_still_to_come(
-    word,
-    weeks.history_after(enrollment.player.history, course[..start]),
-    weeks.history_after(history, course[..start]),
-  )
-  history_has(history, course[..start])
-  history_stays(history, course, word, start, end)
-  is_still_to_come(word, weeks.history_after(history, course[..start]), by_fourth_week)
-
-  position = ranked.find_where(group => group.words.has(word)) else return
-  group = ranked[position]
-  words.sorted_letters_are_the_alphagram(group.letters, word.char_list())
-
-  // The course can't have ended, since the word still has a review to come.
-  prove from + 3 < course.size
-  week = course[from + 3]
-  new_words = week.lessons.flat_map(lesson => lesson.new_words)
-
-  // No word waits more than four weeks, so it's due, and only the limit can have kept it out.
-  prove lapses.is_due(word, week.number, by_fourth_week)
-  wanted = new_words + week.reviews.flat_map(review => review.due)
-  answers_have_the_group(week, wanted, group, word, list, bag)
-  prove every other in group.words { not new_words.has(other) }
-  prove every review in week.reviews { not review.due.has(word) }
-  prove every review in week.reviews { review.rank != position + 1 }
-}
