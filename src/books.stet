@@ -1,17 +1,16 @@
-// Gathers the whole team's sheets into named files.
+// Makes each player's book, from the plan of their weeks.
 part proofs/books
 
-import ./draws
 import ./lapses
 import ./lessons
 import ./players { Player }
 import ./quiz
 import ./ranking { Group }
 import ./results { Result }
-import ./reviews { Backlog }
-import ./sheets
-import ./stems { Stem }
+import ./sheets { Sheet }
+import ./stems
 import ./summary
+import ./syllabus { Syllabus }
 import ./tiles { TileSet }
 import ./warnings { Warning, is_warned_of }
 import ./weeks { Schedule, Week }
@@ -25,7 +24,7 @@ pub data Enrollment { player: Player, schedule: Schedule }
 pub data Book {
   player: Text,
   course: ProofOnly<List<Week>>,
-  sheets: List<sheets.Sheet>,
+  sheets: List<Sheet>,
   summary: Text,
   warnings: List<Warning>,
 }
@@ -53,85 +52,42 @@ spec fn agrees_with(course: [Week], ranked: [Group]) -> Bool {
   }
 }
 
+// Every rule for one player's book.
+spec fn is_book_for(book: Book, enrollment: Enrollment, syllabus: Syllabus) -> Bool {
+  learner = enrollment.player.omitting(syllabus.omitted)
+  book.player == enrollment.player.name
+    and weeks.is_course(book.course, syllabus, learner, enrollment.schedule)
+    and leaves_out(book.course, syllabus.omitted)
+    and agrees_with(book.course, syllabus.ranked)
+    and is_warned_of(book.course, syllabus.omitted, book.warnings)
+}
+
 // Returns a book for each player, in the same order.
-pub fn for_team(
-  team: [Enrollment],
-  list: WordList,
-  bag: TileSet,
-  omitted: Set<Text>,
-) -> List<Book> {
+pub fn for_team(team: [Enrollment], syllabus: Syllabus) -> List<Book> {
   claim result.size == team.size
-  claim if ranking.rank(list, bag, 7) returns ranked and stems.find(ranked) returns all_stems {
-    stems.are_all(all_stems, list, bag) and every at, book in result {
-      book.player == team[at].player.name
-        and weeks.is_course(
-          book.course,
-          list,
-          all_stems,
-          team[at].player.omitting(omitted).known,
-          ranked,
-          team[at].player.omitting(omitted).history,
-          team[at].schedule,
-        )
-    }
+  claim every at, book in result { is_book_for(book, team[at], syllabus) }
+  claim every book in result {
+    if sheets.lay_out(book.player, book.course, syllabus) returns pages { book.sheets == pages }
   }
 
-  claim every book in result { leaves_out(book.course, omitted) }
-  claim every book in result { is_warned_of(book.course, omitted, book.warnings) }
-
-  // The ranking is made from the whole list, whatever is omitted.
-  claim if ranking.rank(list, bag, 7) returns ranked {
-    every book in result { agrees_with(book.course, ranked) }
-  }
-
-  claim if draws.of_size(bag, 7) returns all_handfuls {
-    every book in result {
-      if sheets.lay_out(book.player, book.course, list, omitted, all_handfuls) returns pages {
-        book.sheets == pages
-      }
-    }
-  }
-
-  ranked = ranking.rank(list, bag, stems.word_length)
-  all_stems = stems.find(ranked)
-  all_handfuls = draws.of_size(bag, stems.word_length)
   var books = List<Book>()
-  for position, enrollment in team {
-    invariant books.size == position
-    invariant every at, book in books {
-      book.player == team[at].player.name
-        and weeks.is_course(
-          book.course,
-          list,
-          all_stems,
-          team[at].player.omitting(omitted).known,
-          ranked,
-          team[at].player.omitting(omitted).history,
-          team[at].schedule,
-        )
-    }
-
-    // Without this, the proof takes a long search.
-    invariant every book in books {
-      if sheets.lay_out(book.player, book.course, list, omitted, all_handfuls) returns pages {
-        book.sheets == pages
-      }
-    }
-
-    player = enrollment.player.omitting(omitted)
-    schedule = enrollment.schedule
-    backlog = Backlog.new(ranked, player.history)
-    course = weeks.plan(list, all_stems, player.known, backlog, schedule)
-    proof omitted_words_stay_out(course, ranked, all_stems, player, list, schedule, omitted)
-    proof ranks_are_kept(course, ranked, all_stems, player, list, schedule)
-    books.push(Book {
-      player: player.name,
-      course: proof_only(course),
-      sheets: sheets.lay_out(player.name, course, list, omitted, all_handfuls),
-      summary: summary.line(player.name, course, backlog, schedule),
-      warnings: warnings.find(course, omitted),
-    })
-  }
-
+  for enrollment in team { books.push(for_player(enrollment, syllabus)) }
   books
+}
+
+fn for_player(enrollment: Enrollment, syllabus: Syllabus) -> Book {
+  claim is_book_for(result, enrollment, syllabus)
+
+  learner = enrollment.player.omitting(syllabus.omitted)
+  schedule = enrollment.schedule
+  course = weeks.plan(syllabus, learner, schedule)
+  proof omitted_words_stay_out(course, syllabus, learner, schedule)
+  proof ranks_are_kept(course, syllabus, learner, schedule)
+  Book {
+    player: learner.name,
+    course: proof_only(course),
+    sheets: sheets.lay_out(learner.name, course, syllabus),
+    summary: summary.line(course, syllabus, learner, schedule),
+    warnings: warnings.find(course, syllabus.omitted),
+  }
 }

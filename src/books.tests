@@ -41,7 +41,7 @@ fn model_due(word: Str, marks: [Mark]) -> Int? {
 fn book_for(lines: [Text], omitted: [Text], schedule: Schedule) -> Book {
   list = english_list(listed.join("\n"))
   player = Player.parse("Ada", lines.join("\n"), list)
-  for_team([Enrollment { player, schedule }], list, english_bag, Set.of(omitted))[0]
+  for_team([Enrollment { player, schedule }], Syllabus.new(list, english_bag, Set.of(omitted)))[0]
 }
 
 fn Book.text_of(self, week: Int, kind: Str) -> Text {

@@ -12,6 +12,7 @@ import ./papers { BadPaper, Paper }
 import ./players { Player }
 import ./results { WeekNumber }
 import ./sheets
+import ./syllabus { Syllabus }
 import ./tiles { TileSet }
 import ./weeks { Positive, Schedule, can_be_numbered }
 import ./words { WordList }
@@ -177,7 +178,7 @@ fn write_books(player_files: [cli.File], options: Books, list: WordList, bag: Ti
   omitted = read_omitted(options.omit, list)
   var team = List<Enrollment>()
   for player in take read_team(player_files, list) { team.push(enroll(player, options)) }
-  team_books = books.for_team(team, list, bag, omitted)
+  team_books = books.for_team(team, Syllabus.new(list, bag, omitted))
   save_books(options.out, team_books)
 
   // These come before the summary, so that they're still given if it can't be printed.

@@ -1,11 +1,11 @@
 // The text that people read.
-import big { Nat }
 import unicode
 import ./draws
 import ./lessons { Lesson }
 import ./ranking { describe_chance }
 import ./results { WeekNumber }
 import ./reviews { Review }
+import ./syllabus { Syllabus }
 import ./tiles { TileSet }
 import ./weeks { Week }
 import ./words { WordList }
@@ -15,17 +15,11 @@ const words_per_line = 4
 
 pub data Sheet { file_name: Text, text: Text }
 
-pub fn lay_out(
-  player: Str,
-  course: [Week],
-  list: WordList,
-  omitted: Set<Text>,
-  all_handfuls: Nat,
-) -> List<Sheet> {
+pub fn lay_out(player: Str, course: [Week], syllabus: Syllabus) -> List<Sheet> {
   var pages = List<Sheet>()
   for week in course {
     if week.is_skipped() { continue }
-    pages.push(sheet(week, "booklet", booklet(player, week, list, omitted, all_handfuls)))
+    pages.push(sheet(week, "booklet", booklet(player, week, syllabus)))
     pages.push(sheet(week, "quiz", quiz(player, week)))
     pages.push(sheet(week, "answers", answers(player, week)))
     pages.push(sheet(week, "new-words", new_word_list(week)))
@@ -62,32 +56,21 @@ pub fn ranking_table(list: WordList, bag: TileSet, length: Int, top: Int?) -> Te
   unicode.format_table(rows, [:right, :left, :right])
 }
 
-// `all_handfuls` is the number of seven-tile handfuls.
-pub fn booklet(
-  player: Str,
-  week: Week,
-  list: WordList,
-  omitted: Set<Text>,
-  all_handfuls: Nat,
-) -> Text {
+pub fn booklet(player: Str, week: Week, syllabus: Syllabus) -> Text {
   stem_count = week.lessons.size.with_noun("stem", "stems")
   var text = heading(player, week, "booklet")
   text.add("This week has {stem_count} and {count_new(week.new_words())}.\n")
   text.add("Add one tile to a stem, and rearrange. A star marks a word that's new to you.\n")
   text.add("Rank 1 is the likeliest group of seven letters to be drawn.\n")
-  for lesson in week.lessons {
-    text.add("\n{lesson_text(lesson, list, omitted, all_handfuls)}")
-  }
+  for lesson in week.lessons { text.add("\n{lesson_text(lesson, syllabus)}") }
 
-  if not week.reviews.is_empty() {
-    text.add("\n{review_text(week.reviews, omitted, all_handfuls)}")
-  }
+  if not week.reviews.is_empty() { text.add("\n{review_text(week.reviews, syllabus)}") }
 
   text
 }
 
-fn lesson_text(lesson: Lesson, list: WordList, omitted: Set<Text>, all_handfuls: Nat) -> Text {
-  spelled = shown(list.anagrams(lesson.stem.letters), omitted)
+fn lesson_text(lesson: Lesson, syllabus: Syllabus) -> Text {
+  spelled = shown(syllabus.list.anagrams(lesson.stem.letters), syllabus.omitted)
   reminder = if spelled.is_empty() { "" } else { " ({spelled.join(", ")})" }
   title = "Stem {Text.from_chars(lesson.stem.letters)}{reminder}: {count_new(lesson.new_words)}"
 
@@ -99,24 +82,26 @@ fn lesson_text(lesson: Lesson, list: WordList, omitted: Set<Text>, all_handfuls:
       "+{extension.tile}",
       Text.from_chars(group.letters),
       "{extension.rank}",
-      describe_chance(group.draws, all_handfuls),
+      describe_chance(group.draws, syllabus.all_handfuls),
     ]
-    rows.append(wrapped_rows(labels, flagged(shown(group.words, omitted), new_words, "*")))
+    rows.append(wrapped_rows(labels, flagged(shown(group.words, syllabus.omitted), new_words, "*")))
   }
 
   "{title}\n\n{unicode.format_table(rows, [:left, :left, :right])}"
 }
 
-fn review_text(week_reviews: [Review], omitted: Set<Text>, all_handfuls: Nat) -> Text {
+fn review_text(week_reviews: [Review], syllabus: Syllabus) -> Text {
   var rows: List<List<Text>> = [["Letters", "Rank", "Chance", "Words"]]
   for review in week_reviews {
     group = review.group
     labels: List<Text> = [
       Text.from_chars(group.letters),
       "{review.rank}",
-      describe_chance(group.draws, all_handfuls),
+      describe_chance(group.draws, syllabus.all_handfuls),
     ]
-    rows.append(wrapped_rows(labels, flagged(shown(group.words, omitted), Set.of(review.due), "!")))
+    rows.append(
+      wrapped_rows(labels, flagged(shown(group.words, syllabus.omitted), Set.of(review.due), "!"))
+    )
   }
 
   listing = unicode.format_table(rows, [:left, :right])

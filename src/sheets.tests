@@ -1,6 +1,5 @@
 import ./players { Player }
 import ./samples { english_bag, english_list }
-import ./stems
 import ./weeks { Schedule }
 
 fn word_list() -> WordList {
@@ -10,9 +9,11 @@ fn word_list() -> WordList {
 
 fn first_week(list: WordList, player_file: Str, schedule: Schedule) -> Week {
   player = Player.parse("Ada", player_file, list)
-  ranked = ranking.rank(list, english_bag, 7)
-  backlog = reviews.Backlog.new(ranked, player.history)
-  weeks.plan(list, stems.find(ranked), player.known, backlog, schedule)[0]
+  weeks.plan(Syllabus.new(list, english_bag, Set()), player, schedule)[0]
+}
+
+fn booklet_for(week: Week, list: WordList) -> Text {
+  booklet("Ada", week, Syllabus.new(list, english_bag, Set()))
 }
 
 fn sample_week() -> Week {
@@ -24,7 +25,7 @@ fn sample_week() -> Week {
 }
 
 test "a booklet shows all of a stem's words, and stars the new ones" {
-  expect booklet("Ada", sample_week(), word_list(), Set(), draws.of_size(english_bag, 7)) == """
+  expect booklet_for(sample_week(), word_list()) == """
     Week 3 booklet for Ada
     ======================
     This week has 2 stems and 6 new words.
@@ -89,7 +90,7 @@ test "a booklet ends with its reviews, and the quiz has them among its questions
     stems_per_week: 1,
   })
 
-  expect booklet("Ada", week, word_list(), Set(), draws.of_size(english_bag, 7)).ends_with("""
+  expect booklet_for(week, word_list()).ends_with("""
     +Y   CIKLQUY     4  1 in 2,070,300  QUICKLY*
 
     Review
@@ -132,9 +133,7 @@ test "however large a group is, every sheet has all of its words" (size: GroupSi
   all_starred = listed.map(word => "{word}*")
 
   expect cells_after("Words", ranking_table(list, english_bag, 7, none)).last_items(size) == listed
-  expect cells_after("Words", booklet("Ada", week, list, Set(), draws.of_size(english_bag, 7)))
-      .last_items(size)
-    == all_starred
+  expect cells_after("Words", booklet_for(week, list)).last_items(size) == all_starred
   expect cells_after("AAAAABC", quiz("Ada", week)).size == size
   expect cells_after("AAAAABC", answers("Ada", week)) == all_starred
 }

@@ -1,12 +1,15 @@
 // The line that tells the coach what's in a player's book.
+import ./players { Player }
 import ./reviews { Backlog }
+import ./syllabus { Syllabus }
 import ./weeks { Schedule, Week }
 
-pub fn line(player: Str, course: [Week], backlog: Backlog, schedule: Schedule) -> Text {
+pub fn line(course: [Week], syllabus: Syllabus, player: Player, schedule: Schedule) -> Text {
   written = course.count(week => not week.is_skipped())
   if written == 0 {
-    next = backlog.next_review() else return "{player}: no seven-letter words to learn"
-    return "{player}: nothing to review until week {next}"
+    backlog = Backlog.new(syllabus.ranked, player.history)
+    next = backlog.next_review() else return "{player.name}: no seven-letter words to learn"
+    return "{player.name}: nothing to review until week {next}"
   }
 
   stem_count = course.sum(week => week.lessons.size)
@@ -15,7 +18,7 @@ pub fn line(player: Str, course: [Week], backlog: Backlog, schedule: Schedule) -
     stem_count.with_noun("stem", "stems"),
     course.sum(week => week.new_words().size).with_noun("new word", "new words"),
   ]
-  var text = "{player}: {counts.join(", ")}"
+  var text = "{player.name}: {counts.join(", ")}"
   if stem_count < i128(schedule.week_count) * schedule.stems_per_week {
     text.add(" (all that are left to learn)")
   }

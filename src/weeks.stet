@@ -1,12 +1,11 @@
 // Divides a player's lessons into weeks, each with its reviews and its quiz.
 import ./lapses
 import ./lessons { Lesson }
+import ./players { Player }
 import ./quiz { Question }
-import ./ranking { Group }
 import ./results { Result, WeekNumber }
 import ./reviews { Backlog, Review }
-import ./stems { Stem }
-import ./words { WordList }
+import ./syllabus { Syllabus }
 
 // A count or a limit. A week's own number is a `WeekNumber`.
 pub type Positive = Int where it >= 1
@@ -94,84 +93,63 @@ spec fn keeps_to(course: [Week], schedule: Schedule) -> Bool {
 
 // The week has the reviews that its history calls for, and its quiz asks for them and its new
 // words.
-spec fn is_set(
-  week: Week,
-  list: WordList,
-  ranked: [Group],
-  limit: Int?,
-  history: [Result],
-) -> Bool {
+spec fn is_set(week: Week, syllabus: Syllabus, limit: Int?, history: [Result]) -> Bool {
   new_words = week.lessons.flat_map(lesson => lesson.new_words)
-  reviews.are_chosen(week.reviews, ranked, week.number, new_words, limit, history)
-    and quiz.asks_for(week.questions, new_words + week.reviews.flat_map(review => review.due), list)
+  due = week.reviews.flat_map(review => review.due)
+  reviews.are_chosen(week.reviews, syllabus.ranked, week.number, new_words, limit, history)
+    and quiz.asks_for(week.questions, new_words + due, syllabus.list)
 }
 
 // Every rule for one player's weeks.
 pub spec fn is_course(
   course: [Week],
-  list: WordList,
-  stems: [Stem],
-  known: Set<Text>,
-  ranked: [Group],
-  history: [Result],
+  syllabus: Syllabus,
+  player: Player,
   schedule: Schedule,
 ) -> Bool {
   taught = lessons_in(course)
-  lessons.all_teach(taught, known)
-    and lessons.are_best_first(taught, stems, known)
+  lessons.all_teach(taught, player.known)
+    and lessons.are_best_first(taught, syllabus.stems, player.known)
     and keeps_to(course, schedule)
     and (every at, week in course {
-      is_set(week, list, ranked, schedule.review_limit, history_after(history, course[..at]))
+      is_set(week, syllabus, schedule.review_limit, history_after(player.history, course[..at]))
     })
     and (taught.size == schedule.week_count * schedule.stems_per_week
-      or every stem in stems { lessons.is_spent(stem, known, taught) })
-    and (course.size == schedule.week_count or every group in ranked {
-      not reviews.has_review_to_come(group, history_after(history, course))
+      or every stem in syllabus.stems { lessons.is_spent(stem, player.known, taught) })
+    and (course.size == schedule.week_count or every group in syllabus.ranked {
+      not reviews.has_review_to_come(group, history_after(player.history, course))
     })
 }
 
 // Returns the schedule's weeks, or fewer if the player runs out of words to learn and to review.
-pub fn plan(
-  list: WordList,
-  stems: [Stem],
-  known: Set<Text>,
-  backlog: Backlog,
-  schedule: Schedule,
-) -> List<Week> {
-  proved require stems.strictly_sorted((a, b) => a.letters < b.letters)
-  claim is_course(result, list, stems, known, backlog.ranked, backlog.lapses.history, schedule)
+pub fn plan(syllabus: Syllabus, player: Player, schedule: Schedule) -> List<Week> {
+  claim is_course(result, syllabus, player, schedule)
 
   wanted = i128(schedule.week_count) * schedule.stems_per_week
-  chosen = lessons.plan(stems, known, Size(min(wanted, Size.largest())))
+  chosen = lessons.plan(syllabus.stems, player.known, Size(min(wanted, Size.largest())))
 
-  var course = List<Week>(), taught = 0, ahead = copy backlog
-  spec history = backlog.lapses.history
+  var course = List<Week>(), taught = 0, backlog = Backlog.new(syllabus.ranked, player.history)
   while course.size < schedule.week_count {
     invariant 0 <= taught <= chosen.size and lessons_in(course) == chosen[..taught]
     invariant keeps_to(course, schedule)
     invariant taught == chosen.size or taught == course.size * schedule.stems_per_week
     invariant taught == chosen.size
       or every week in course { week.lessons.size == schedule.stems_per_week }
-    invariant identical(ahead.ranked, backlog.ranked)
-    invariant ahead.lapses.history == history_after(history, course)
+    invariant identical(backlog.ranked, syllabus.ranked)
+    invariant backlog.lapses.history == history_after(player.history, course)
     invariant every at, week in course {
-      is_set(
-        week,
-        list,
-        backlog.ranked,
-        schedule.review_limit,
-        history_after(history, course[..at]),
-      )
+      is_set(week, syllabus, schedule.review_limit, history_after(player.history, course[..at]))
     }
 
     batch = chosen[taught..].first_items(schedule.stems_per_week)
-    if batch.is_empty() and ahead.next_review() is none { break }
+    if batch.is_empty() and backlog.next_review() is none { break }
 
     number = schedule.first_week + course.size
     new_words = new_words_in(batch)
-    choice = ahead.choose(number, new_words, schedule.review_limit)
-    questions = quiz.set(list, new_words + choice.reviews.flat_map(review => review.due), number)
-    ahead.count_as_right(questions.flat_map(question => question.answers), number)
+    choice = backlog.choose(number, new_words, schedule.review_limit)
+    due = choice.reviews.flat_map(review => review.due)
+    questions = quiz.set(syllabus.list, new_words + due, number)
+    backlog.count_as_right(questions.flat_map(question => question.answers), number)
     course.push(Week {
       number,
       lessons: batch,

@@ -1,15 +1,13 @@
 import ./samples { english_bag, english_list }
-import ./stems as stem_finder
 
 // Returns each week's number, its new words and the answers to its quiz.
 fn outline(schedule: Schedule) -> List<Text> {
   list = english_list("RETAINS\nNASTIER\nZANIEST\nQUICKLY\nJOURNAL")
-  ranked = ranking.rank(list, english_bag, 7)
-  plan(list, stem_finder.find(ranked), Set.of<Text>(["RETAINS"]), Backlog.new(ranked, []), schedule)
-    .map(week => {
-      answers = week.questions.flat_map(question => question.answers).sorted()
-      "{week.number}: {week.new_words().join(" ")} / {answers.join(" ")}"
-    })
+  player = Player.parse("Ada", "RETAINS", list)
+  plan(Syllabus.new(list, english_bag, Set()), player, schedule).map(week => {
+    answers = week.questions.flat_map(question => question.answers).sorted()
+    "{week.number}: {week.new_words().join(" ")} / {answers.join(" ")}"
+  })
 }
 
 test "the last week has the stems that are left, and no empty week follows it" {

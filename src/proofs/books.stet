@@ -5,30 +5,23 @@ part of books
 // ends early while there's a word to learn.
 pub proof fn no_player_is_short_changed(
   course: [Week],
-  ranked: [Group],
-  all_stems: [Stem],
+  syllabus: Syllabus,
   player: Player,
-  list: WordList,
-  bag: TileSet,
   schedule: Schedule,
-  omitted: Set<Text>,
 ) {
-  spec learner = player.omitting(omitted)
-
-  require stems.are_all(all_stems, list, bag)
-  require weeks.is_course(course, list, all_stems, learner.known, ranked, learner.history, schedule)
+  require weeks.is_course(course, syllabus, player.omitting(syllabus.omitted), schedule)
 
   spec taught = weeks.lessons_in(course)
-  claim every lesson in taught { stems.is_stem(lesson.stem, list, bag) }
-  claim every word in list.words {
+  claim every lesson in taught { stems.is_stem(lesson.stem, syllabus.list, syllabus.bag) }
+  claim every word in syllabus.list.words {
     if word.char_list().size == 7
-        and stems.can_be_drawn(word, bag)
-        and not omitted.has(word)
+        and stems.can_be_drawn(word, syllabus.bag)
+        and not syllabus.omitted.has(word)
         and lessons.is_new(word, player.known, taught) {
       taught.size == schedule.week_count * schedule.stems_per_week
     }
   } by {
-    stems.word_has_a_stem(all_stems, list, bag, word)
+    stems.word_has_a_stem(syllabus.stems, syllabus.list, syllabus.bag, word)
   }
 }
 
@@ -36,23 +29,20 @@ pub proof fn no_player_is_short_changed(
 // unless it's omitted or the limit was reached in the fourth.
 pub proof fn no_missed_word_is_dropped(
   course: [Week],
-  ranked: [Group],
-  all_stems: [Stem],
+  syllabus: Syllabus,
   enrollment: Enrollment,
-  list: WordList,
-  bag: TileSet,
-  omitted: Set<Text>,
   word: Text,
   from: Int,
 ) {
-  spec learner = enrollment.player.omitting(omitted)
+  spec learner = enrollment.player.omitting(syllabus.omitted)
   spec history = learner.history
   spec schedule = enrollment.schedule
 
-  require ranking.is_ranking(ranked, list, bag, 7)
-  require weeks.is_course(course, list, all_stems, learner.known, ranked, history, schedule)
-  require list.words.has(word), word.char_list().size == 7, stems.can_be_drawn(word, bag)
-  require not omitted.has(word), 0 <= from <= schedule.week_count - 4
+  require weeks.is_course(course, syllabus, learner, schedule)
+  require syllabus.list.words.has(word),
+    word.char_list().size == 7,
+    stems.can_be_drawn(word, syllabus.bag)
+  require not syllabus.omitted.has(word), 0 <= from <= schedule.week_count - 4
   require lapses.is_to_come(
     word,
     weeks.history_after(enrollment.player.history, course[..min(from, course.size)]),
@@ -75,8 +65,8 @@ pub proof fn no_missed_word_is_dropped(
   history_stays(history, course, word, start, end)
   is_still_to_come(word, weeks.history_after(history, course[..start]), by_fourth_week)
 
-  position = ranked.find_where(group => group.words.has(word)) else return
-  group = ranked[position]
+  position = syllabus.ranked.find_where(group => group.words.has(word)) else return
+  group = syllabus.ranked[position]
   words.sorted_letters_are_the_alphagram(group.letters, word.char_list())
 
   // The course can't have ended, since the word still has a review to come.
@@ -87,7 +77,7 @@ pub proof fn no_missed_word_is_dropped(
   // No word waits more than four weeks, so it's due, and only the limit can have kept it out.
   prove lapses.is_due(word, week.number, by_fourth_week)
   wanted = new_words + week.reviews.flat_map(review => review.due)
-  answers_have_the_group(week, wanted, group, word, list, bag)
+  answers_have_the_group(week, wanted, group, word, syllabus.list, syllabus.bag)
   prove every other in group.words { not new_words.has(other) }
   prove every review in week.reviews { not review.due.has(word) }
   prove every review in week.reviews { review.rank != position + 1 }
@@ -177,39 +167,25 @@ proof fn answers_have_the_group(
 // The run's own answer sheets add no miss, so a word with no results is never due.
 proof fn omitted_words_stay_out(
   course: [Week],
-  ranked: [Group],
-  all_stems: [Stem],
+  syllabus: Syllabus,
   player: Player,
-  list: WordList,
   schedule: Schedule,
-  omitted: Set<Text>,
 ) {
-  require weeks.is_course(course, list, all_stems, player.known, ranked, player.history, schedule)
-  require every word in omitted { player.known.has(word) }
-  require every marked in player.history { not omitted.has(marked.word) }
-  claim leaves_out(course, omitted)
+  require weeks.is_course(course, syllabus, player, schedule)
+  require every word in syllabus.omitted { player.known.has(word) }
+  require every marked in player.history { not syllabus.omitted.has(marked.word) }
+  claim leaves_out(course, syllabus.omitted)
 
   prove every at, week in course {
     every review in week.reviews {
-      review.due.size > 0 and every word in review.due { not omitted.has(word) }
+      review.due.size > 0 and every word in review.due { not syllabus.omitted.has(word) }
     }
   } by {
     history_has(player.history, course[..at])
   }
 }
 
-proof fn ranks_are_kept(
-  course: [Week],
-  ranked: [Group],
-  all_stems: [Stem],
-  player: Player,
-  list: WordList,
-  schedule: Schedule,
-) {
-  require weeks.is_course(course, list, all_stems, player.known, ranked, player.history, schedule)
-  require every stem in all_stems {
-    every extension in stem.extensions { ranked.get(extension.rank - 1) == extension.group.value }
-  }
-
-  claim agrees_with(course, ranked)
+proof fn ranks_are_kept(course: [Week], syllabus: Syllabus, player: Player, schedule: Schedule) {
+  require weeks.is_course(course, syllabus, player, schedule)
+  claim agrees_with(course, syllabus.ranked)
 }
