@@ -10,8 +10,8 @@ import ./marking
 import ./omissions { Omissions }
 import ./papers { BadPaper, Paper }
 import ./players { Player }
+import ./ranking
 import ./results { WeekNumber }
-import ./sheets
 import ./syllabus { Syllabus }
 import ./tiles { TileSet }
 import ./weeks { Positive, Schedule, can_be_numbered }
@@ -217,7 +217,7 @@ fn run(options: Options) {
   bag = read_tiles(options.tiles)
   list = read_words(options.words, bag)
   match options.command {
-    :rank(rank) => print(sheets.ranking_table(list, bag, rank.length, rank.top))
+    :rank(rank) => print(ranking.report(list, bag, rank.length, rank.top))
     :books(player_files, wanted) => write_books(player_files, wanted, list, bag)
     :mark(sheet) => print_marks(sheet, list)
   }

@@ -1,5 +1,6 @@
-// Orders groups of anagrams by their chance of being drawn.
+// Orders groups of anagrams by their chance of being drawn, and words that ranking for the coach.
 import big { Nat }
+import unicode
 import ./draws
 import ./tiles { TileSet }
 import ./words { WordList, alphagram, is_full_answer }
@@ -44,6 +45,28 @@ pub fn rank(list: WordList, bag: TileSet, length: Int) -> List<Group> {
 
   groups.sort_with((a, b) => a.draws.compare(b.draws) > 0)  // Ties stay in alphabetical order.
   groups
+}
+
+// Lists the `top` likeliest groups of one length, or all of them.
+pub fn report(list: WordList, bag: TileSet, length: Int, top: Int?) -> Text {
+  groups = rank(list, bag, length)
+  if groups.is_empty() {
+    return "The word list has no words of {length.with_noun("letter", "letters")}.\n"
+  }
+
+  all_handfuls = draws.of_size(bag, length)
+  var rows: List<List<Text>> = [["Rank", "Letters", "Draws", "Chance", "Words"]]
+  for at, group in groups.first_items(top else groups.size) {
+    rows.push([
+      "{at + 1}",
+      Text.from_chars(group.letters),
+      group.draws.decimal().with_commas(),
+      describe_chance(group.draws, all_handfuls),
+      group.words.join(" "),
+    ])
+  }
+
+  unicode.format_table(rows, [:right, :left, :right])
 }
 
 // Returns a chance as people say it, such as "1 in 5,325", to the nearest whole number.

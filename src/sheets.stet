@@ -1,14 +1,11 @@
-// The text that people read.
+// Names and lays out a week's four sheets: its booklet, quiz, answers and new words.
 import unicode
-import ./draws
 import ./lessons { Lesson }
-import ./ranking { describe_chance }
+import ./ranking { Group, describe_chance }
 import ./results { WeekNumber }
 import ./reviews { Review }
 import ./syllabus { Syllabus }
-import ./tiles { TileSet }
 import ./weeks { Week }
-import ./words { WordList }
 
 // This many seven-letter words fit beside a booklet's other columns on an 80-column page.
 const words_per_line = 4
@@ -34,29 +31,7 @@ fn sheet(week: Week, kind: Str, take text: Text) -> Sheet {
 
 pub fn file_name(week: WeekNumber, kind: Str) -> Text { "week-{week.zero_pad(2)}-{kind}.txt" }
 
-// Lists the `top` likeliest groups of one length, or all of them.
-pub fn ranking_table(list: WordList, bag: TileSet, length: Int, top: Int?) -> Text {
-  groups = ranking.rank(list, bag, length)
-  if groups.is_empty() {
-    return "The word list has no words of {length.with_noun("letter", "letters")}.\n"
-  }
-
-  all_handfuls = draws.of_size(bag, length)
-  var rows: List<List<Text>> = [["Rank", "Letters", "Draws", "Chance", "Words"]]
-  for at, group in groups.first_items(top else groups.size) {
-    rows.push([
-      "{at + 1}",
-      Text.from_chars(group.letters),
-      group.draws.decimal().with_commas(),
-      describe_chance(group.draws, all_handfuls),
-      group.words.join(" "),
-    ])
-  }
-
-  unicode.format_table(rows, [:right, :left, :right])
-}
-
-pub fn booklet(player: Str, week: Week, syllabus: Syllabus) -> Text {
+fn booklet(player: Str, week: Week, syllabus: Syllabus) -> Text {
   stem_count = week.lessons.size.with_noun("stem", "stems")
   var text = heading(player, week, "booklet")
   text.add("This week has {stem_count} and {count_new(week.new_words())}.\n")
@@ -70,72 +45,69 @@ pub fn booklet(player: Str, week: Week, syllabus: Syllabus) -> Text {
 }
 
 fn lesson_text(lesson: Lesson, syllabus: Syllabus) -> Text {
-  spelled = shown(syllabus.list.anagrams(lesson.stem.letters), syllabus.omitted)
+  spelled = syllabus.without_omitted(syllabus.list.anagrams(lesson.stem.letters))
   reminder = if spelled.is_empty() { "" } else { " ({spelled.join(", ")})" }
   title = "Stem {Text.from_chars(lesson.stem.letters)}{reminder}: {count_new(lesson.new_words)}"
 
-  new_words = Set.of(lesson.new_words)
-  var rows: List<List<Text>> = [["Add", "Letters", "Rank", "Chance", "Words"]]
+  stars = Flags { sign: "*", words: Set.of(lesson.new_words) }
+  var lines: List<List<Text>> = [["Add", "Letters", "Rank", "Chance", "Words"]]
   for extension in lesson.stem.extensions {
-    group = extension.group
-    labels: List<Text> = [
-      "+{extension.tile}",
-      Text.from_chars(group.letters),
-      "{extension.rank}",
-      describe_chance(group.draws, syllabus.all_handfuls),
-    ]
-    rows.append(wrapped_rows(labels, flagged(shown(group.words, syllabus.omitted), new_words, "*")))
+    var row = group_row(extension.group, extension.rank, stars, syllabus)
+    row.labels.insert(0, "+{extension.tile}")
+    lines.append(row.wrapped())
   }
 
-  "{title}\n\n{unicode.format_table(rows, [:left, :left, :right])}"
+  "{title}\n\n{unicode.format_table(lines, [:left, :left, :right])}"
 }
 
 fn review_text(week_reviews: [Review], syllabus: Syllabus) -> Text {
-  var rows: List<List<Text>> = [["Letters", "Rank", "Chance", "Words"]]
+  var lines: List<List<Text>> = [["Letters", "Rank", "Chance", "Words"]]
   for review in week_reviews {
-    group = review.group
-    labels: List<Text> = [
-      Text.from_chars(group.letters),
-      "{review.rank}",
-      describe_chance(group.draws, syllabus.all_handfuls),
-    ]
-    rows.append(
-      wrapped_rows(labels, flagged(shown(group.words, syllabus.omitted), Set.of(review.due), "!"))
-    )
+    due = Flags { sign: "!", words: Set.of(review.due) }
+    lines.append(group_row(review.group, review.rank, due, syllabus).wrapped())
   }
 
-  listing = unicode.format_table(rows, [:left, :right])
+  listing = unicode.format_table(lines, [:left, :right])
   "Review\nAn exclamation mark follows a word that you missed, and that's due again.\n\n{listing}"
 }
 
-pub fn quiz(player: Str, week: Week) -> Text {
+// A group looks the same under a stem and in a review.
+fn group_row(group: Group, rank: Int, flags: Flags, syllabus: Syllabus) -> Row {
+  chance = describe_chance(group.draws, syllabus.all_handfuls)
+  Row {
+    labels: [Text.from_chars(group.letters), "{rank}", chance],
+    words: flags.applied_to(syllabus.without_omitted(group.words)),
+  }
+}
+
+fn quiz(player: Str, week: Week) -> Text {
   var text = heading(player, week, "quiz")
   text.add("Write every word that uses all seven letters. There's a space for each.\n\n")
   text + question_table(week, answers => answers.map(_ => "_".repeat(12)))
 }
 
 // An answer is complete, as marking expects, so it has any omitted anagrams of the words asked for.
-pub fn answers(player: Str, week: Week) -> Text {
-  new_words = Set.of(week.new_words())
+fn answers(player: Str, week: Week) -> Text {
+  stars = Flags { sign: "*", words: Set.of(week.new_words()) }
   total = week.questions.sum(question => question.answers.size)
   var text = heading(player, week, "answers")
   text.add("Score a point for each word, out of {total}. A star marks this week's new words.\n\n")
-  text + question_table(week, words => flagged(words, new_words, "*"))
+  text + question_table(week, words => stars.applied_to(words))
 }
 
 // The quiz and its answer sheet are both laid out here, so that their numbers agree.
 fn question_table(week: Week, show_answers: fn([Text]) -> List<Text>) -> Text {
-  var rows = List<List<Text>>()
+  var lines = List<List<Text>>()
   for at, question in week.questions {
     labels: List<Text> = ["{at + 1}.", Text.from_chars(question.letters)]
-    rows.append(wrapped_rows(labels, show_answers(question.answers)))
+    lines.append(Row { labels, words: show_answers(question.answers) }.wrapped())
   }
 
-  unicode.format_table(rows, [:right])
+  unicode.format_table(lines, [:right])
 }
 
 // The coach can add this to the player's file of known words as it is.
-pub fn new_word_list(week: Week) -> Text {
+fn new_word_list(week: Week) -> Text {
   "# Week {week.number}\n" + week.new_words().sorted().map(word => "{word}\n").join("")
 }
 
@@ -146,23 +118,24 @@ fn heading(player: Str, week: Week, kind: Str) -> Text {
 
 fn count_new(words: [Text]) -> Text { words.size.with_noun("new word", "new words") }
 
-fn shown(words: [Text], omitted: Set<Text>) -> List<Text> {
-  words.filter(word => not omitted.has(word))
+// The sign that follows each of these words on a sheet.
+data Flags { sign: Str, words: Set<Text> }
+
+fn Flags.applied_to(self, words: [Text]) -> List<Text> {
+  words.map(word => if @words.has(word) { "{word}{@sign}" } else { "{word}" })
 }
 
-fn flagged(words: [Text], chosen: Set<Text>, flag: Str) -> List<Text> {
-  words.map(word => if chosen.has(word) { "{word}{flag}" } else { "{word}" })
-}
+// A row of a table, which may have too many words for one line.
+data Row { labels: List<Text>, words: List<Text> }
 
-// Returns table rows that hold all the words. Only the first has the labels, and no words make no
-// rows.
-fn wrapped_rows(labels: [Text], words: [Text]) -> List<List<Text>> {
-  var rows = List<List<Text>>()
-  for line in words.chunks(words_per_line) {
-    var row = if rows.is_empty() { copy labels } else { List<Text>.filled(labels.size, "") }
-    row.extend(line)
-    rows.push(row)
+// Returns the cells of each line. Only the first has the labels, and no words make no lines.
+fn Row.wrapped(self) -> List<List<Text>> {
+  var lines = List<List<Text>>()
+  for words in @words.chunks(words_per_line) {
+    var cells = if lines.is_empty() { copy @labels } else { List<Text>.filled(@labels.size, "") }
+    cells.extend(words)
+    lines.push(cells)
   }
 
-  rows
+  lines
 }

@@ -1,6 +1,7 @@
 import ./players { Player }
 import ./samples { english_bag, english_list }
 import ./weeks { Schedule }
+import ./words { WordList }
 
 fn word_list() -> WordList {
   listed = "ANESTRI NASTIER RATINES RETAINS RETINAS SATINET ZANIEST TISANE TENIAS QUICKLY"
@@ -132,7 +133,7 @@ test "however large a group is, every sheet has all of its words" (size: GroupSi
   week = first_week(list, "", schedule)
   all_starred = listed.map(word => "{word}*")
 
-  expect cells_after("Words", ranking_table(list, english_bag, 7, none)).last_items(size) == listed
+  expect cells_after("Words", ranking.report(list, english_bag, 7, none)).last_items(size) == listed
   expect cells_after("Words", booklet_for(week, list)).last_items(size) == all_starred
   expect cells_after("AAAAABC", quiz("Ada", week)).size == size
   expect cells_after("AAAAABC", answers("Ada", week)) == all_starred

@@ -33,3 +33,7 @@ pub fn Syllabus.new(list: WordList, bag: TileSet, omitted: Set<Text>) -> Syllabu
   all_handfuls = draws.of_size(bag, word_length)
   Syllabus { list, bag, omitted, ranked, stems: all_stems, all_handfuls }
 }
+
+pub fn Syllabus.without_omitted(self, words: [Text]) -> List<Text> {
+  words.filter(word => not @omitted.has(word))
+}
