@@ -5,17 +5,9 @@ import os
 import random
 import re
 import subprocess
-from collections import Counter, defaultdict
-from fractions import Fraction
-from functools import cache
-from heapq import heapify, heappop, heappush
-from itertools import combinations
-from math import comb, floor, prod
 from pathlib import Path
 
-TILES = dict(zip("ABCDEFGHIJKLMNOPQRSTUVWXYZ",
-                 [9, 2, 2, 4, 12, 2, 3, 2, 9, 1, 1, 4, 2, 6, 8, 2, 1, 6, 4, 6, 4, 2, 2, 1, 2, 1]))
-BLANKS = 2
+from model import BLANKS, TILES, Learner, Lexicon, Reviser, alphagram
 
 
 def attempt(*args):
@@ -41,73 +33,18 @@ def run_omitting(omitted, folder, name, *args):
     return done.stdout
 
 
-def alphagram(letters):
-    return "".join(sorted(letters))
-
-
-def draws(letters):
-    """Adds up each different set of letter tiles, with blanks making up the rest."""
-    return sum(
-        comb(BLANKS, blanks) * prod(comb(TILES[tile], n) for tile, n in Counter(kept).items())
-        for blanks in range(BLANKS + 1)
-        for kept in set(combinations(letters, len(letters) - blanks)))
-
-
-@cache
-def chance(letters):
-    if counts[letters] == 0:
-        return ["never"]
-    ratio = Fraction(comb(sum(TILES.values()) + BLANKS, 7), counts[letters])
-    return ["1", "in", f"{floor(ratio + Fraction(1, 2)):,}"]
-
-
 def rows(text, label):
     """Returns the cells of each row that has such a label, with its wrapped lines joined."""
     joined = re.sub(r"\n {10,}", " ", text)
     return [row.split() for row in re.findall(rf"^ *{label} .*", joined, re.MULTILINE)]
 
 
-def check_ranking():
-    assert [line.split() for line in run("rank").splitlines()[1:]] == [
-        [str(rank), letters, f"{counts[letters]:,}", *chance(letters), *groups[letters]]
-        for letters, rank in ranks.items()]
+def flagged(words, chosen, sign):
+    return [word + sign * (word in chosen) for word in words]
 
 
-class Learner:
-    """Keeps every stem's score for one player exact, as each word is learned. The lowest wins."""
-
-    def __init__(self, known):
-        self.familiar = set()
-        self.scores = dict(beginner_scores)
-        self.learn(word for word in known if len(word) == 7)
-        self.heap = list(self.scores.values())
-        heapify(self.heap)
-
-    def learn(self, new):
-        """Returns the stems whose scores have changed."""
-        changed = set()
-        for word in new:
-            self.familiar.add(word)
-            letters = alphagram(word)
-            for stem in stems_of[letters]:
-                minus_worth, minus_words, _ = self.scores[stem]
-                self.scores[stem] = minus_worth + counts[letters], minus_words + 1, stem
-                changed.add(stem)
-        return changed
-
-    def learn_best_stem(self):
-        score = heappop(self.heap)
-        while score != self.scores[score[-1]]:
-            score = heappop(self.heap)
-        stem = score[-1]
-        new = {word for letters in by_stem[stem] for word in groups[letters]} - self.familiar
-        for other in self.learn(new):
-            heappush(self.heap, self.scores[other])
-        return stem, new
-
-
-def starred(letters, new):
-    return [word + "*" * (word in new) for word in groups[letters]]
+def shown(listed, omitted):
+    return [word for word in listed if word not in omitted]
 
 
 def added_tile(stem, letters):
@@ -118,50 +55,22 @@ def count_of(n, noun):
     return f"{n:,} {noun}" + "s" * (n != 1)
 
 
-def shown(listed, omitted):
-    return [word for word in listed if word not in omitted]
+def group_row(lexicon, letters, omitted, chosen, sign):
+    words = flagged(shown(lexicon.groups[letters], omitted), chosen, sign)
+    return [letters, str(lexicon.ranks[letters]), *lexicon.chances[letters], *words]
 
 
-def check_lesson(lesson, stem, new, omitted):
-    spelled = shown(anagrams.get(stem, []), omitted)
+def check_lesson(lexicon, lesson, stem, new, omitted):
+    spelled = shown(lexicon.anagrams.get(stem, []), omitted)
     reminder = f" ({', '.join(spelled)})" if spelled else ""
     assert new and lesson.startswith(f"{stem}{reminder}: {count_of(len(new), 'new word')}\n")
     assert rows(lesson, r"\+\w") == [
-        [f"+{added_tile(stem, letters)}", letters, str(ranks[letters]), *chance(letters),
-         *shown(starred(letters, new), omitted)]
-        for letters in sorted(by_stem[stem], key=ranks.get) if shown(groups[letters], omitted)]
+        [f"+{added_tile(stem, letters)}", *group_row(lexicon, letters, omitted, new, "*")]
+        for letters in sorted(lexicon.by_stem[stem], key=lexicon.ranks.get)
+        if shown(lexicon.groups[letters], omitted)]
 
 
-class Reviser:
-    """Keeps the week in which each missed word is next due, as the weeks go by."""
-
-    def __init__(self, missed, week, limit):
-        self.due = {word: week + 1 for word in missed}
-        self.times_right = Counter()
-        self.by_rank = sorted({alphagram(word) for word in missed}, key=ranks.get)
-        self.limit = limit
-        self.reviews = self.waiting = 0
-
-    def review(self, week, taught_groups, omitted):
-        """Returns the rows of the week's Review table, and counts its quiz as right."""
-        due = {word for word, due_week in self.due.items() if due_week <= week}
-        wanted = [letters for letters in self.by_rank
-                  if letters not in taught_groups and not due.isdisjoint(groups[letters])]
-        chosen = wanted[:self.limit]
-        self.reviews += len(chosen)
-        self.waiting = len(wanted) - len(chosen)
-        for letters in [*taught_groups, *chosen]:
-            for word in self.due.keys() & groups[letters]:
-                self.times_right[word] += 1
-                self.due[word] = week + 2 * self.times_right[word]
-                if self.times_right[word] == 3:
-                    del self.due[word]
-        return [[letters, str(ranks[letters]), *chance(letters),
-                 *[word + "!" * (word in due) for word in shown(groups[letters], omitted)]]
-                for letters in chosen]
-
-
-def check_week(folder, name, week, learner, reviser=None, omitted=frozenset()):
+def check_week(lexicon, folder, name, week, learner, reviser=None, omitted=frozenset()):
     """Checks one week's sheets, and returns its numbers of stems and of new words."""
     booklet, quiz, answers, new_words = [
         Path(f"{folder}/{name}/week-{week:02}-{kind}.txt").read_text()
@@ -174,25 +83,35 @@ def check_week(folder, name, week, learner, reviser=None, omitted=frozenset()):
     introduction, *lessons = booklet.split("\nStem ")
     for lesson in lessons:
         stem, new = learner.learn_best_stem()
-        check_lesson(lesson, stem, new, omitted)
+        check_lesson(lexicon, lesson, stem, new, omitted)
         taught |= new
 
     assert f"has {len(lessons):,} stems and {len(taught):,} new words." in introduction
     assert new_words.splitlines() == [f"# Week {week}", *sorted(taught)]
 
     taught_groups = {alphagram(word) for word in taught}
-    reviews = reviser.review(week, taught_groups, omitted) if reviser else []
-    assert rows(review_table, "[A-Z]{7}") == reviews
+    reviewed, due = reviser.review(week, taught_groups) if reviser else ([], set())
+    assert rows(review_table, "[A-Z]{7}") == [
+        group_row(lexicon, letters, omitted, due, "!") for letters in reviewed]
 
     asked = [row[1] for row in rows(quiz, r"\d+\.")]
-    assert sorted(asked) == sorted([*taught_groups, *[row[0] for row in reviews]])
+    assert sorted(asked) == sorted([*taught_groups, *reviewed])
     assert rows(quiz, r"\d+\.") == [
-        [f"{n}.", letters, *["_" * 12] * len(groups[letters])]
+        [f"{n}.", letters, *["_" * 12] * len(lexicon.groups[letters])]
         for n, letters in enumerate(asked, 1)]
     assert rows(answers, r"\d+\.") == [
-        [f"{n}.", letters, *starred(letters, taught)] for n, letters in enumerate(asked, 1)]
-    assert f"out of {sum(len(groups[letters]) for letters in asked)}." in answers
+        [f"{n}.", letters, *flagged(lexicon.groups[letters], taught, "*")]
+        for n, letters in enumerate(asked, 1)]
+    assert f"out of {sum(len(lexicon.groups[letters]) for letters in asked)}." in answers
     return len(lessons), len(taught)
+
+
+def check_ranking(lexicon):
+    """Every seven-letter group has its row."""
+    assert [line.split() for line in run("rank").splitlines()[1:]] == [
+        [str(rank), letters, f"{lexicon.counts[letters]:,}", *lexicon.chances[letters],
+         *lexicon.groups[letters]]
+        for letters, rank in lexicon.ranks.items()]
 
 
 gc.disable()  # Nothing here makes a cycle, and looking for them is slow.
@@ -209,42 +128,27 @@ Path("words").write_text("\n".join(words))
 for name, known in team.items():
     Path(f"{name}.txt").write_text("\n".join(known))
 
-anagrams, by_stem, stems_of = defaultdict(list), defaultdict(set), defaultdict(set)
-for word in words:
-    anagrams[alphagram(word)].append(word)
-groups = {letters: listed for letters, listed in anagrams.items() if len(letters) == 7}
-counts = {letters: draws(letters) for letters in groups}
-likeliest_first = sorted(groups, key=lambda letters: (-counts[letters], letters))
-ranks = {letters: rank for rank, letters in enumerate(likeliest_first, 1)}
-for letters in groups:
-    if counts[letters] > 0:
-        stems_of[letters] = {"".join(stem) for stem in combinations(letters, 6)}
-        for stem in stems_of[letters]:
-            by_stem[stem].add(letters)
-beginner_scores = {
-    stem: (-sum(counts[letters] * len(groups[letters]) for letters in unlocked),
-           -sum(len(groups[letters]) for letters in unlocked), stem)
-    for stem, unlocked in by_stem.items()}
+lexicon = Lexicon(words)
 
-check_ranking()
+check_ranking(lexicon)
 
 summaries = run("books", "--out", "year", "--weeks", "52", *[f"{name}.txt" for name in team])
 for (name, known), summary in zip(team.items(), summaries.splitlines(), strict=True):
-    learner = Learner(known)
-    stem_counts, word_counts = zip(*[check_week("year", name, n, learner) for n in range(1, 53)])
+    learner = Learner(lexicon, known)
+    stem_counts, word_counts = zip(*[check_week(lexicon, "year", name, n, learner) for n in range(1, 53)])
     assert set(stem_counts) == {3} and len(os.listdir(f"year/{name}")) == 52 * 4
     assert summary == f"{name}: 52 weeks, 156 stems, {sum(word_counts):,} new words"
 
 # A course that's long enough teaches every word that can be drawn.
 run("books", "--out", "all", "--weeks", "1", "--stems", "1000000", "player1.txt")
-learner = Learner(team["player1"])
-check_week("all", "player1", 1, learner)
+learner = Learner(lexicon, team["player1"])
+check_week(lexicon, "all", "player1", 1, learner)
 assert all(
-    word in learner.familiar for letters in groups if counts[letters] for word in groups[letters])
+    word in learner.familiar for letters in lexicon.groups if lexicon.counts[letters] for word in lexicon.groups[letters])
 
 # That course's answer sheet is marked, with half of its words deleted.
 sheet = Path("all/player1/week-01-answers.txt").read_text()
-asked = sorted(word for row in rows(sheet, r"\d+\.") for word in groups[row[1]])
+asked = sorted(word for row in rows(sheet, r"\d+\.") for word in lexicon.groups[row[1]])
 missed = set(rng.sample(asked, len(asked) // 2))
 Path("sheet").write_text(
     re.sub(r"(?<!\.  )[A-Z]{7}", lambda word: "" if word[0] in missed else word[0], sheet))
@@ -261,17 +165,17 @@ assert (done.returncode, done.stdout) == (1, "") and f"out of {len(asked)}," in 
 marked = asked[::3]
 Path("Ada.txt").write_text("\n".join(results[word] for word in marked))
 summary = run("books", "--out", "reviews", "--weeks", "52", "--reviews", "500", "Ada.txt")
-learner, reviser = Learner(marked), Reviser(missed.intersection(marked), 1, 500)
-new_count = sum(check_week("reviews", "Ada", n, learner, reviser)[1] for n in range(2, 54))
+learner, reviser = Learner(lexicon, marked), Reviser(lexicon, missed.intersection(marked), 1, 500)
+new_count = sum(check_week(lexicon, "reviews", "Ada", n, learner, reviser)[1] for n in range(2, 54))
 assert summary == (f"Ada: 52 weeks, 156 stems, {new_count:,} new words, "
                    f"{reviser.reviews:,} reviews, {reviser.waiting:,} waiting\n")
 
 # The same player has a year with a third of the whole list omitted.
 omitted = set(rng.sample(words, len(words) // 3))
 summary = run_omitting(omitted, "school", "Ada", "--weeks", "52", "--reviews", "500")
-learner = Learner(omitted.union(marked))
-reviser = Reviser(missed.intersection(marked) - omitted, 1, 500)
-new_count = sum(check_week("school", "Ada", n, learner, reviser, omitted)[1] for n in range(2, 54))
+learner = Learner(lexicon, omitted.union(marked))
+reviser = Reviser(lexicon, missed.intersection(marked) - omitted, 1, 500)
+new_count = sum(check_week(lexicon, "school", "Ada", n, learner, reviser, omitted)[1] for n in range(2, 54))
 assert summary == (f"Ada: 52 weeks, 156 stems, {new_count:,} new words, "
                    f"{reviser.reviews:,} reviews, {reviser.waiting:,} waiting\n")
 
