@@ -26,10 +26,12 @@ def run_omitting(omitted, folder, name, *args):
     Path("omit").write_text("\n".join(sorted(omitted)))
     done = attempt("books", "--out", folder, "--omit", "omit", *args, f"{name}.txt")
     assert done.returncode == 0, done.stderr
-    assert done.stderr.splitlines() == [
+    warnings = [
         f"tileword: {name}/{path.name} shows omitted {' '.join(sorted(found))}"
         for path in sorted(Path(folder, name).glob("*-answers.txt"))
-        if (found := omitted.intersection(re.findall("[A-Z]{7}", path.read_text())))] != []
+        if (found := omitted.intersection(re.findall("[A-Z]{7}", path.read_text())))]
+    assert warnings, "no answer sheet has an omitted word, so the warnings weren't tried"
+    assert done.stderr.splitlines() == warnings
     return done.stdout
 
 
@@ -114,70 +116,111 @@ def check_ranking(lexicon):
         for letters, rank in lexicon.ranks.items()]
 
 
-gc.disable()  # Nothing here makes a cycle, and looking for them is slow.
-rng = random.Random(1)
-words = set()
-while len(words) < 300_000:
-    length = rng.choice([7, rng.randint(2, 15), rng.randint(2, 15), rng.randint(2, 15)])
-    words.add("".join(rng.choices(list(TILES), list(TILES.values()), k=length)))
-words = sorted(words)
-team = {f"player{n}": rng.sample(words, n * 10_000) for n in range(10)}
+def check_team_year(lexicon, team):
+    """Each player has a year of their own best stems."""
+    summaries = run("books", "--out", "year", "--weeks", "52", *[f"{name}.txt" for name in team])
+    for (name, known), summary in zip(team.items(), summaries.splitlines(), strict=True):
+        learner = Learner(lexicon, known)
+        stem_counts, word_counts = zip(
+            *[check_week(lexicon, "year", name, week, learner) for week in range(1, 53)])
+        assert set(stem_counts) == {3} and len(os.listdir(f"year/{name}")) == 52 * 4
+        assert summary == f"{name}: 52 weeks, 156 stems, {sum(word_counts):,} new words"
 
-Path("tiles").write_text("".join(f"{tile} {n}\n" for tile, n in {**TILES, "?": BLANKS}.items()))
-Path("words").write_text("\n".join(words))
-for name, known in team.items():
-    Path(f"{name}.txt").write_text("\n".join(known))
 
-lexicon = Lexicon(words)
-
-check_ranking(lexicon)
-
-summaries = run("books", "--out", "year", "--weeks", "52", *[f"{name}.txt" for name in team])
-for (name, known), summary in zip(team.items(), summaries.splitlines(), strict=True):
+def check_whole_course(lexicon, name, known):
+    """A week that's long enough teaches every word that can be drawn. Returns its answer sheet."""
+    run("books", "--out", "all", "--weeks", "1", "--stems", "1000000", f"{name}.txt")
     learner = Learner(lexicon, known)
-    stem_counts, word_counts = zip(*[check_week(lexicon, "year", name, n, learner) for n in range(1, 53)])
-    assert set(stem_counts) == {3} and len(os.listdir(f"year/{name}")) == 52 * 4
-    assert summary == f"{name}: 52 weeks, 156 stems, {sum(word_counts):,} new words"
+    check_week(lexicon, "all", name, 1, learner)
+    assert all(learner.familiar.issuperset(words)
+               for letters, words in lexicon.groups.items() if lexicon.counts[letters] > 0)
+    return Path(f"all/{name}/week-01-answers.txt").read_text()
 
-# A course that's long enough teaches every word that can be drawn.
-run("books", "--out", "all", "--weeks", "1", "--stems", "1000000", "player1.txt")
-learner = Learner(lexicon, team["player1"])
-check_week(lexicon, "all", "player1", 1, learner)
-assert all(
-    word in learner.familiar for letters in lexicon.groups if lexicon.counts[letters] for word in lexicon.groups[letters])
 
-# That course's answer sheet is marked, with half of its words deleted.
-sheet = Path("all/player1/week-01-answers.txt").read_text()
-asked = sorted(word for row in rows(sheet, r"\d+\.") for word in lexicon.groups[row[1]])
-missed = set(rng.sample(asked, len(asked) // 2))
-Path("sheet").write_text(
-    re.sub(r"(?<!\.  )[A-Z]{7}", lambda word: "" if word[0] in missed else word[0], sheet))
-results = {word: f"week 1 {'missed' if word in missed else 'right'} {word}" for word in asked}
-assert run("mark", "sheet").splitlines() == [
-    f"# Week 1 for player1: {len(asked) - len(missed)} of {len(asked)}", *results.values()]
+def words_asked(lexicon, sheet):
+    return sorted(word for row in rows(sheet, r"\d+\.") for word in lexicon.groups[row[1]])
 
-# It's refused without its last question.
-Path("sheet").write_text(re.sub(r"\n\d+\.\D*\Z", "\n", sheet))
-done = attempt("mark", "sheet")
-assert (done.returncode, done.stdout) == (1, "") and f"out of {len(asked)}," in done.stderr
 
-# A player with a third of those results has a year of new words and reviews.
-marked = asked[::3]
-Path("Ada.txt").write_text("\n".join(results[word] for word in marked))
-summary = run("books", "--out", "reviews", "--weeks", "52", "--reviews", "500", "Ada.txt")
-learner, reviser = Learner(lexicon, marked), Reviser(lexicon, missed.intersection(marked), 1, 500)
-new_count = sum(check_week(lexicon, "reviews", "Ada", n, learner, reviser)[1] for n in range(2, 54))
-assert summary == (f"Ada: 52 weeks, 156 stems, {new_count:,} new words, "
-                   f"{reviser.reviews:,} reviews, {reviser.waiting:,} waiting\n")
+def first_week_results(words, missed):
+    return [f"week 1 {'missed' if word in missed else 'right'} {word}" for word in words]
 
-# The same player has a year with a third of the whole list omitted.
-omitted = set(rng.sample(words, len(words) // 3))
-summary = run_omitting(omitted, "school", "Ada", "--weeks", "52", "--reviews", "500")
-learner = Learner(lexicon, omitted.union(marked))
-reviser = Reviser(lexicon, missed.intersection(marked) - omitted, 1, 500)
-new_count = sum(check_week(lexicon, "school", "Ada", n, learner, reviser, omitted)[1] for n in range(2, 54))
-assert summary == (f"Ada: 52 weeks, 156 stems, {new_count:,} new words, "
-                   f"{reviser.reviews:,} reviews, {reviser.waiting:,} waiting\n")
 
-# A warning isn't cut short, though one answer sheet has thousands of omitted words.
-run_omitting(omitted, "long", "player0", "--weeks", "1", "--stems", "1000000")
+def check_marking(name, sheet, asked, missed):
+    """An answer sheet is marked, with the missed words deleted."""
+    Path("sheet").write_text(
+        re.sub(r"(?<!\.  )[A-Z]{7}", lambda word: "" if word[0] in missed else word[0], sheet))
+    assert run("mark", "sheet").splitlines() == [
+        f"# Week 1 for {name}: {len(asked) - len(missed)} of {len(asked)}",
+        *first_week_results(asked, missed)]
+
+
+def check_lost_question(sheet, total):
+    """An answer sheet is refused without its last question."""
+    Path("sheet").write_text(re.sub(r"\n\d+\.\D*\Z", "\n", sheet))
+    done = attempt("mark", "sheet")
+    assert (done.returncode, done.stdout) == (1, "") and f"out of {total}," in done.stderr
+
+
+def check_year_of_reviews(lexicon, folder, quizzed, missed, omitted=frozenset()):
+    """Ada has a result for each quizzed word, and then a year of new words and reviews."""
+    Path("Ada.txt").write_text("\n".join(first_week_results(quizzed, missed)))
+    options = ["--weeks", "52", "--reviews", "500"]
+    if omitted:
+        summary = run_omitting(omitted, folder, "Ada", *options)
+    else:
+        summary = run("books", "--out", folder, *options, "Ada.txt")
+
+    learner = Learner(lexicon, omitted.union(quizzed))
+    reviser = Reviser(lexicon, missed.intersection(quizzed) - omitted, week=1, limit=500)
+    new_count = sum(check_week(lexicon, folder, "Ada", week, learner, reviser, omitted)[1]
+                    for week in range(2, 54))
+    assert summary == (f"Ada: 52 weeks, 156 stems, {new_count:,} new words, "
+                       f"{reviser.reviews:,} reviews, {reviser.waiting:,} waiting\n")
+
+
+def check_long_warning(name, omitted):
+    """A warning isn't cut short, though one answer sheet has thousands of omitted words."""
+    run_omitting(omitted, "long", name, "--weeks", "1", "--stems", "1000000")
+
+
+def made_up_words(rng, count):
+    words = set()
+    while len(words) < count:
+        length = rng.choice([7, rng.randint(2, 15), rng.randint(2, 15), rng.randint(2, 15)])
+        words.add("".join(rng.choices(list(TILES), list(TILES.values()), k=length)))
+    return sorted(words)
+
+
+def write_inputs(words, team):
+    tiles = {**TILES, "?": BLANKS}
+    Path("tiles").write_text("".join(f"{tile} {count}\n" for tile, count in tiles.items()))
+    Path("words").write_text("\n".join(words))
+    for name, known in team.items():
+        Path(f"{name}.txt").write_text("\n".join(known))
+
+
+def main():
+    gc.disable()  # Nothing here makes a cycle, and looking for them is slow.
+    rng = random.Random(1)
+    words = made_up_words(rng, 300_000)
+    team = {f"player{n}": rng.sample(words, n * 10_000) for n in range(10)}
+    write_inputs(words, team)
+    lexicon = Lexicon(words)
+
+    check_ranking(lexicon)
+    check_team_year(lexicon, team)
+
+    sheet = check_whole_course(lexicon, "player1", team["player1"])
+    asked = words_asked(lexicon, sheet)
+    missed = set(rng.sample(asked, len(asked) // 2))
+    check_marking("player1", sheet, asked, missed)
+    check_lost_question(sheet, len(asked))
+
+    omitted = set(rng.sample(words, len(words) // 3))
+    check_year_of_reviews(lexicon, "reviews", asked[::3], missed)
+    check_year_of_reviews(lexicon, "school", asked[::3], missed, omitted)
+    check_long_warning("player0", omitted)
+
+
+if __name__ == "__main__":
+    main()
