@@ -50,7 +50,6 @@
   alphabetically earlier one.
 - A stem needn't be a word. If it spells any, the booklet shows them as a reminder, and they aren't
   counted as taught.
-- A booklet shows all of a stem's words that aren't omitted, and stars the new ones.
 - The same inputs always give the same sheets, and asking for more weeks doesn't change earlier
   ones.
 - A week with no stems and no reviews is skipped, and later weeks keep their numbers. So a player
@@ -85,7 +84,6 @@
 - A word stays due until it's asked, and a right counts even if the word wasn't due.
 - Reviews never change the stems or the new words. A review shows and asks for anagrams that haven't
   been taught yet, and they're still taught as new later, unless they have a result by then.
-- The booklet's Review table marks due words with !.
 
 ### Omitted words
 - If `--omit` is given more than once, the words of all its files are omitted.
