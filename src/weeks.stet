@@ -58,7 +58,7 @@ pub fn start(wanted: WeekNumber?, week_count: Positive, history: [Result]) -> We
 // A week that has no lesson and no review has no questions, and gets no sheets. `waiting` counts
 // the groups that the limit kept out of its reviews.
 pub data Week {
-  number: Positive,
+  number: WeekNumber,
   lessons: List<Lesson>,
   reviews: List<Review>,
   waiting: Int,
